@@ -1,0 +1,21 @@
+# Notes
+
+## Open questions about the spec
+- **How are layers blended?** As an 8-bit sRGB compositor does it: bottom first, with each result
+  rounded to the nearest whole channel value. The ratio is that of the two pixels that result. A
+  desktop that blends in linear light, or rounds another way, shows other pixels.
+- **Which contrast ratio?** WCAG 2's, from 1 to 21.
+- **What is "nearby"?** A color mixed with black or with white, so that it keeps its hue and a gray
+  stays gray, up to a distance of 25 in Oklab, where black to white is 100. The user can choose
+  another distance.
+- **May a repair change opacity?** No. So text that is too faint in any color stays failing.
+- **What if not everything can be fixed?** The repair fixes what it can and lists the rest. If two
+  fixes rule each other out, the one that comes first in the file wins.
+
+## Rules that must always hold
+1. A locked color never changes.
+2. A repair never makes a passing combination fail.
+3. A ratio just below its threshold is never rounded up into a pass, or printed as if it were one.
+4. What a repair calls fixed does pass with the whole channel values that it prints and saves.
+5. A repair changes only colors, never their opacity, and none by more than the allowed distance.
+6. The theme that I supplied is never overwritten.
