@@ -5,7 +5,7 @@
 import colors { Color }
 import ./libm { Libm }
 
-type Thousandths = Decimal(3)
+pub type Thousandths = Decimal(3)
 pub type Ratio = Thousandths where 1 <= it <= 21
 
 // The light of a channel at 255. The darkest values give multiples of 5/16473 of that, so in these
