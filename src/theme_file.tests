@@ -1,0 +1,75 @@
+import ./samples { color }
+
+const sample = `
+  {
+    "colors": {"paper": "#fff", "ink": "#777777", "tint": "rgba(0, 0, 0, 0.2)"},
+    "locked": ["paper"],
+    "controls": {"button": {
+      "hover": {"background": ["paper", "tint"], "text": "ink", "overlay": ["tint"], "ratio": 4.5}
+    }}
+  }
+  `
+
+test "a theme is read with its locks and layers" {
+  expect decode(sample) == Theme {
+    swatches: [
+      Swatch { name: "paper", color: color("#ffffff"), is_locked: true },
+      Swatch { name: "ink", color: color("#777777"), is_locked: false },
+      Swatch { name: "tint", color: color("#00000033"), is_locked: false },
+    ],
+    combinations: [
+      Combination {
+        control: "button",
+        state: "hover",
+        base: 0,
+        below_text: [2],
+        text: 1,
+        above_text: [2],
+        required: 4.5,
+      },
+    ],
+  }
+}
+
+fn refusal(source: Str) -> Text {
+  _ = decode(source) catch e { return e.message }
+  "accepted"
+}
+
+fn refusal_after(original: Str, edited: Str) -> Text { refusal(sample.replace(original, edited)) }
+
+test "a misspelled lock is refused, and doesn't leave its color free" {
+  expect refusal_after(`["paper"]`, `["papre"]`) == `"locked": there's no color named "papre"`
+  expect refusal_after(`"locked"`, `"lock"`)
+    == `"lock": line 3: the name at column 3 isn't allowed here. Did you mean locked?`
+}
+
+test "a mistake is refused with its place" {
+  expect refusal_after(`"text": "ink"`, `"text": "pen"`)
+    == `"controls.button.hover": there's no color named "pen"`
+  expect refusal_after(`["paper", "tint"]`, `["tint"]`)
+    == `"controls.button.hover": the bottom layer, "tint", must be opaque`
+  expect refusal_after(`["paper", "tint"]`, "[]")
+    == `"controls.button.hover.background": needs at least one layer`
+  expect refusal_after("4.5", each("0.999", "21.001"))
+    == `"controls.button.hover.ratio": must be 1 to 21`
+  expect refusal_after("4.5", "4.5001")
+    == `"controls.button.hover.ratio": must have at most 3 digits after the point`
+  expect refusal_after("#fff", "#ff") == `"colors.paper": must be a color, such as #3366cc`
+  expect refusal_after(`"ink":`, `"paper":`) == `"colors.paper": appears twice`
+  expect refusal_after(`"ink":`, `"ink"`)
+    == "must be JSON, but has a syntax error at line 2, column 37"
+}
+
+test "a theme with nothing to check is refused" {
+  expect refusal(`{"colors": {}, "controls": {}}`) == `"controls": needs at least one control`
+  expect refusal(`{"colors": {}, "controls": {"menu": {}}}`)
+    == `"controls.menu": needs at least one state`
+}
+
+test "damaged input is read or refused, with no panic" (position: u16, new_byte: u8?) {
+  var source = copy sample.bytes
+  index = Int(position) % source.size
+  if new_byte is some(byte) { source[index] = byte } else { source.truncate(index) }
+  _ = decode(source) catch e { expect not e.message.is_empty() }
+}
