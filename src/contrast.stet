@@ -2,6 +2,7 @@
 //
 // pow is only used to fill a table. From there on the arithmetic is in integers, and each
 // brightness is a pair of bounds, so that no rounding can raise a ratio.
+import arrays
 import colors { Color }
 import ./libm { Libm }
 
@@ -42,6 +43,14 @@ pub fn Curve.new() -> Curve {
   }
 
   curve
+}
+
+// Returns the light of the red, green and blue channels, each from 0 to 1.
+pub fn Curve.linear_light(self, color: Color) -> [F64; 3] {
+  arrays.map(
+    [color.red(), color.green(), color.blue()],
+    value => F64(@low[value]) / F64(full_light),
+  )
 }
 
 fn luminance(lights: [Light; 256], pixel: Color) -> Luminance {
