@@ -1,0 +1,40 @@
+import ./samples { Rgb, color }
+
+fn ramp_of(original: Color, max_distance: Distance) -> Ramp {
+  Ramp(Swatch { name: "ink", color: original, is_locked: false }, max_distance, Curve())
+}
+
+test "a gray's ramp has every gray" {
+  gray: u8 = each(0, 1, 118, 254, 255)
+  ramp = ramp_of(colors.rgb(gray, gray, gray), 100)
+  expect ramp.original == gray
+  expect ramp.shades.map(shade => shade.color)
+    == List.filled_by(256, value => colors.rgb(u8(value), u8(value), u8(value)))
+}
+
+test "a ramp stops at the distance, on both sides" {
+  expect ramp_of(color("#3366cc80"), 0.5).shades.map(shade => "{shade.color}").has("#3366cb80")
+  expect ramp_of(color("#808080"), 0.5).shades.map(shade => "{shade.color}")
+    == ["#7f7f7f", "#808080", "#818181"]
+  expect ramp_of(color("#808080"), 0).shades.size == 1
+}
+
+test "a ramp is ordered as the search needs, and keeps its opacity" (
+  rgb: Rgb,
+  alpha: u8,
+  limit: u8,
+) {
+  original = rgb.color().with_alpha(alpha)
+  ramp = ramp_of(original, Distance(limit))
+  expect ramp.shades[ramp.original] == Shade { color: original, distance: 0 }
+  expect ramp.shades.all(
+    shade => shade.color.alpha() == alpha and shade.distance <= Distance(limit)
+  )
+  for position in 1..ramp.shades.size {
+    (darker, lighter) = (ramp.shades[position - 1], ramp.shades[position])
+    expect darker.color.red() <= lighter.color.red()
+    expect darker.color.green() <= lighter.color.green()
+    expect darker.color.blue() <= lighter.color.blue()
+    expect (darker.distance < lighter.distance) == (position > ramp.original)
+  }
+}
