@@ -11,10 +11,12 @@
 - **May a repair change opacity?** No. So text that is too faint in any color stays failing.
 - **What if not everything can be fixed?** The repair fixes what it can and lists the rest. If two
   fixes rule each other out, the one that comes first in the file wins.
+- **May a fix lower a ratio that fails anyway?** No, since that spoils a pairing too. So a gray that
+  fails on both a locked light and a locked dark background is left as it is.
 
 ## Rules that must always hold
 1. A locked color never changes.
-2. A repair never makes a passing combination fail.
+2. A repair never makes a passing combination fail, or a failing one worse.
 3. A ratio just below its threshold is never rounded up into a pass, or printed as if it were one.
 4. What a repair calls fixed does pass with the whole channel values that it prints and saves.
 5. A repair changes only colors, never their opacity, and none by more than the allowed distance.

@@ -1,19 +1,8 @@
-import ./samples { color }
+import ./samples { color, free, text_on }
 
-const label = Combination {
-  control: "label",
-  state: "normal",
-  base: 0,
-  below_text: [],
-  text: 1,
-  above_text: [],
-  required: 4.5,
-}
+const label = text_on(1, 0, 4.5)
 
-fn theme_of(names: [Str]) -> Theme {
-  swatches = names.map(name => Swatch { name, color: color(name), is_locked: false })
-  Theme { swatches, combinations: [label] }
-}
+fn theme_of(names: [Str]) -> Theme { Theme { swatches: names.map(free), combinations: [label] } }
 
 test "layers below the text are painted from the bottom up" {
   theme = theme_of(["white", "black", "#ff000080", "#0000ff80"])
