@@ -72,15 +72,20 @@ pub fn Brightness.times_brighter(self, other: Brightness) -> Ratio {
   Thousandths.units(Int(i128(@low) * 1000 / other.high))
 }
 
-// Returns the contrast ratio of two pixels, rounded down.
-pub fn Curve.ratio(self, text: Color, background: Color) -> Ratio {
-  // **Never rounded up.** Wherever the exact luminances lie within their bounds, the lighter one is
-  // at least this many times the darker one.
-  claim every one: Luminance, other: Luminance {
+// Wherever the pixels' exact luminances lie within their bounds, the lighter one is at least
+// `ratio` times the darker one.
+pub spec fn Curve.reaches(self, text: Color, background: Color, ratio: Ratio) -> Bool {
+  every one: Luminance, other: Luminance {
     if @brightness(text).allows(one) and @brightness(background).allows(other) {
-      result.units * min(one, other) <= 1000 * max(one, other)
+      ratio.units * min(one, other) <= 1000 * max(one, other)
     }
   }
+}
+
+// Returns the contrast ratio of two pixels, rounded down.
+pub fn Curve.ratio(self, text: Color, background: Color) -> Ratio {
+  // **Never rounded up.**
+  claim @reaches(text, background, result)
 
   // The bounds don't guarantee even a thousandth more, whichever pixel is lighter.
   claim (result.units + 1) * @brightness(background).high > 1000 * @brightness(text).low

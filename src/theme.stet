@@ -47,6 +47,11 @@ pub fn Theme.ratio(self, combination: Combination, curve: Curve) -> Ratio {
 }
 
 pub fn Theme.passes(self, combination: Combination, curve: Curve) -> Bool {
+  // **A pass is real.** The pixels reach the required ratio with no help from rounding.
+  claim if result {
+    curve.reaches(@pixels(combination).text, @pixels(combination).background, combination.required)
+  }
+
   claim result == (@ratio(combination, curve) >= combination.required)
 
   @ratio(combination, curve) >= combination.required
