@@ -24,6 +24,13 @@ pub data Theme { swatches: List<Swatch>, combinations: List<Combination> }
 // What the screen shows inside a letter, and beside it.
 pub data Pixels { text: Color, background: Color }
 
+pub fn Combination.swatch_ids(self) -> List<SwatchId> {
+  var ids = Set.of([@text, @base])
+  ids.extend(@below_text)
+  ids.extend(@above_text)
+  ids.keys()
+}
+
 pub fn Combination.paint(self, color_of: fn(SwatchId) -> Color) -> Pixels {
   var background = color_of(@base)
   for layer in @below_text { background = blend.over(color_of(layer), background) }
