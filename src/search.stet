@@ -1,0 +1,32 @@
+// Proposes a repair for a whole theme.
+import ./contrast { Curve }
+import ./distance { Distance }
+import ./repair { Repair }
+import ./solver { CombinationId, Effort, Solver }
+import ./theme { Theme }
+
+pub data Proposal {
+  repair: Repair,
+  distances: List<Distance>,        // How far each swatch moves.
+  gave_up_on: List<CombinationId>,  // These still fail, though a fix may exist.
+}
+
+pub fn propose(
+  theme: Theme,
+  max_distance: Distance,
+  curve: Curve,
+  effort: Effort = Effort {},
+) -> Proposal {
+  claim result.repair.before == theme and result.repair.curve == curve
+
+  var solver = Solver(theme, max_distance, curve, effort), gave_up_on = List<CombinationId>()
+  for id in 0..theme.combinations.size {
+    if solver.fix(id) is :gave_up { gave_up_on.push(id) }
+  }
+
+  shades = solver.shades()
+  repair = Repair.checked(theme, shades.map(shade => shade.color), curve)
+    else panic("the solver keeps every lock and every floor")
+  gave_up_on.retain(id => not repair.after.passes(theme.combinations[id], curve))
+  Proposal { repair, distances: shades.map(shade => shade.distance), gave_up_on }
+}
