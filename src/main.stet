@@ -1,22 +1,33 @@
 // theme-contrast check THEME [--all]
+// theme-contrast repair THEME [--max-distance N]
 import cli
 import io
 import system
 import ./contrast { Curve }
+import ./distance { Distance }
 import ./report
+import ./search
 import ./theme { Theme }
 import ./theme_file
 
 // Checks the contrast of a theme's text through its translucent layers.
 type Command =
-  | check(theme: cli.File, CheckOptions)  // list the combinations that fail
+  | check(theme: cli.File, CheckOptions)    // list the combinations that fail
+  | repair(theme: cli.File, RepairOptions)  // propose nearby colors that fix them
 
 data CheckOptions {
   all: Bool,  // list the passing combinations too
 }
 
+data RepairOptions {
+  max_distance: MaxDistance = 25,  // how far a color may move, where black to white is 100
+}
+
+type MaxDistance = Distance where it >= 0, "can't be negative"
+
 Command is cli.Cli
 CheckOptions is cli.Cli
+RepairOptions is cli.Cli { max_distance as "--max-distance N" }
 
 // The ways that a run can fail. Each one holds the message for the user.
 type Failure = bad_input(Text) | write_failed(Text)
@@ -43,9 +54,18 @@ fn run_check(file: cli.File, options: CheckOptions) -> u8 {
   exit_code(theme, curve)
 }
 
+fn run_repair(file: cli.File, options: RepairOptions) -> u8 {
+  theme = read_theme(file)
+  curve = Curve()
+  proposal = search.propose(theme, options.max_distance, curve)
+  print(report.of_repair(proposal, options.max_distance))
+  exit_code(proposal.repair.after, curve)
+}
+
 fn run(command: Command) -> u8 {
   match command {
     :check(file, options) => run_check(file, options)
+    :repair(file, options) => run_repair(file, options)
   }
 }
 

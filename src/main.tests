@@ -77,3 +77,42 @@ test "a reader that goes away ends the tool with 141" with scenarios {
     expect process.wait_for_exit(1m) == 141
   })
 }
+
+test "repair fixes the button without ruining the menu" with scenarios {
+  stdout = """
+    color  from       to         distance
+    menu   #181c24f0  #13161df0      2.58
+    gray   #767676    #6d6d6d        3.11
+
+    result  control  state     before   after  needs
+    pass    button   flat       4.542   5.174  4.500
+    fixed   button   raised     3.985   4.540  4.500
+    pass    menu     normal    14.543  15.550  7.000
+    pass    menu     disabled   3.201   3.005  3.000
+
+    Failing combinations: 0 of 4 after the repair, 1 before
+
+    """
+  with_tool(() => {
+    expect run_command("repair theme.json") == CommandResult { stdout }
+  })
+}
+
+test "repair says what it can't fix, and exits with 1" with scenarios {
+  stdout = """
+    result  control  state   before  after  needs
+    FAIL    button   raised   3.985  3.985  4.500
+
+    control  state   why it still fails
+    button   raised  no shades within 3.10 fix it and spoil nothing else
+
+    Failing combinations: 1 of 4 after the repair, 1 before
+
+    """
+  with_tool(() => {
+    expect run_command("repair theme.json --max-distance 3.1")
+      == CommandResult { exit_code: 1, stdout }
+    expect run_command("repair theme.json --max-distance 3.11").exit_code == 0
+    expect run_command("repair theme.json --max-distance -1").exit_code == 2
+  })
+}

@@ -57,3 +57,14 @@ pub fn Repair.checked(before: Theme, palette: [Color], curve: Curve) -> Repair? 
 
   Repair { before, after, curve }
 }
+
+pub type Status = still_passes | fixed | failing
+
+pub fn Repair.status(self, combination: Combination) -> Status {
+  // **Fixed means that the new colors pass,** and that the old ones didn't.
+  claim (result is :failing) == not @after.passes(combination, @curve)
+  claim if result is :fixed { not @before.passes(combination, @curve) }
+
+  if not @after.passes(combination, @curve) { return :failing }
+  if @before.passes(combination, @curve) { :still_passes } else { :fixed }
+}

@@ -1,6 +1,9 @@
 // Words what the commands print.
 import unicode { Align }
 import ./contrast { Curve }
+import ./distance { Distance }
+import ./repair { Repair, Status }
+import ./search { Proposal }
 import ./theme { Theme }
 
 // Lists the failing combinations, or all of them, and then counts the failures.
@@ -24,6 +27,74 @@ pub fn of_check(theme: Theme, curve: Curve, lists_all: Bool) -> Text {
 
   columns = ["result", "control", "state", "text", "background", "ratio", "needs"]
   section(columns, number_columns: 2, rows: rows) + verdict(theme, curve) + "\n"
+}
+
+// Lists the new colors, and what they do to the combinations.
+pub fn of_repair(proposal: Proposal, max_distance: Distance) -> Text {
+  repair = proposal.repair
+  changed_colors(repair, proposal.distances)
+    + affected_combinations(repair)
+    + reasons_for_failures(proposal, max_distance)
+    + "{verdict(repair.after, repair.curve)} after the repair, "
+    + "{repair.before.failure_count(repair.curve)} before\n"
+}
+
+fn changed_colors(repair: Repair, distances: [Distance]) -> Text {
+  var rows = List<List<Text>>()
+  for id, swatch in repair.before.swatches {
+    proposed = repair.after.swatches[id].color
+    if proposed != swatch.color {
+      rows.push([swatch.name, "{swatch.color}", "{proposed}", "{distances[id]}"])
+    }
+  }
+
+  section(["color", "from", "to", "distance"], number_columns: 1, rows: rows)
+}
+
+// Leaves out only the combinations that pass with the same ratio as before.
+fn affected_combinations(repair: Repair) -> Text {
+  var rows = List<List<Text>>()
+  for combination in repair.before.combinations {
+    before = repair.before.ratio(combination, repair.curve)
+    after = repair.after.ratio(combination, repair.curve)
+    status = repair.status(combination)
+    if status is :still_passes and before == after { continue }
+
+    rows.push([
+      label(status),
+      combination.control,
+      combination.state,
+      "{before}",
+      "{after}",
+      "{combination.required}",
+    ])
+  }
+
+  section(["result", "control", "state", "before", "after", "needs"], number_columns: 3, rows: rows)
+}
+
+table label(status: Status) -> Str {
+  :still_passes => "pass"
+  :fixed        => "fixed"
+  :failing      => "FAIL"
+}
+
+fn reasons_for_failures(proposal: Proposal, max_distance: Distance) -> Text {
+  theme = proposal.repair.after
+  var rows = List<List<Text>>()
+  for id, combination in theme.combinations {
+    if theme.passes(combination, proposal.repair.curve) { continue }
+
+    reason: Text = if proposal.gave_up_on.has(id) {
+      "the search gave up, so a fix may exist"
+    } else {
+      "no shades within {max_distance} fix it and spoil nothing else"
+    }
+
+    rows.push([combination.control, combination.state, reason])
+  }
+
+  section(["control", "state", "why it still fails"], number_columns: 0, rows: rows)
 }
 
 fn verdict(theme: Theme, curve: Curve) -> Text {
