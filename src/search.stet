@@ -24,9 +24,26 @@ pub fn propose(
     if solver.fix(id) is :gave_up { gave_up_on.push(id) }
   }
 
+  shrink_changes(edit solver, theme.swatches.size)
+
   shades = solver.shades()
   repair = Repair.checked(theme, shades.map(shade => shade.color), curve)
     else panic("the solver keeps every lock and every floor")
   gave_up_on.retain(id => not repair.after.passes(theme.combinations[id], curve))
   Proposal { repair, distances: shades.map(shade => shade.distance), gave_up_on }
+}
+
+// Each fix was chosen without knowing of the later ones, so together they may change more than they
+// need to, as when one lighter background would do in place of several darker texts. This ends,
+// since every round but the last lowers the palette's cost.
+fn shrink_changes(edit solver: Solver, swatch_count: Size) {
+  loop {
+    var has_improved = false
+    for swatch in 0..swatch_count {
+      if solver.improve([swatch]) { has_improved = true }
+      if solver.improve(solver.group_around(swatch)) { has_improved = true }
+    }
+
+    if not has_improved { return }
+  }
 }

@@ -38,6 +38,15 @@ test "of two fixes that rule each other out, the first wins" {
   expect propose(theme, 25, Curve()).repair.after.failure_count(Curve()) == 0
 }
 
+test "one lighter background is preferred to three darker texts" {
+  theme = Theme {
+    swatches: [free("#f0f0f0"), free("#707070"), free("#707070"), free("#707070")],
+    combinations: [text_on(1, 0, 4.5), text_on(2, 0, 4.5), text_on(3, 0, 4.5)],
+  }
+
+  expect palette(propose(theme, 25, Curve())) == "#f4f4f4 #707070 #707070 #707070"
+}
+
 // Makes a theme of three colors, which may share any roles. Each required ratio is close to the
 // actual one, so that most failures can be fixed, and a fix often threatens another combination.
 fn tight_theme(seed: u64) -> Theme {

@@ -73,6 +73,26 @@ pub fn Solver.fix(edit self, target: CombinationId) -> Outcome {
   outcome
 }
 
+// Returns the swatch, and the changed swatches that share a combination with it.
+pub fn Solver.group_around(self, center: SwatchId) -> List<SwatchId> {
+  var group = Set.of([center])
+  for id in @uses[center] {
+    group.extend(@members[id].filter(swatch => @positions[swatch] != @ramps[swatch].original))
+  }
+
+  group.keys()
+}
+
+// Chooses these swatches' shades afresh, with the others held still. Returns true if that made the
+// palette cheaper.
+pub fn Solver.improve(edit self, group: [SwatchId]) -> Bool {
+  var spans = @positions.map(position => Span { low: position, high: position })
+  for swatch in group { spans[swatch] = whole_span(@ramps[swatch]) }
+
+  originals = @ramps.map(ramp => ramp.original)
+  @solve(spans, preferred: originals, watched: [], cheaper_than: @cost(@positions)) is :solved
+}
+
 fn whole_span(ramp: Ramp) -> Span { Span { low: 0, high: ramp.shades.size - 1 } }
 
 // Looks within the spans for positions that meet every floor, starting nearest to the preferred
@@ -85,9 +105,10 @@ fn Solver.solve(
   take start: List<Span>,
   preferred: [Position],
   take watched: List<CombinationId>,
+  cheaper_than: Distance? = none,
 ) -> Outcome {
   var pending: List<List<Span>> = [start]
-  var best: List<Position>? = none, cost_to_beat: Distance? = none, work = 0
+  var best: List<Position>? = none, cost_to_beat = cheaper_than, work = 0
   while work < if cost_to_beat is none { @effort.to_find } else { @effort.to_improve } {
     var spans = pending.pop() else break
     work += 1 + watched.size
