@@ -22,6 +22,10 @@ pub type CombinationId = Size
 
 type Span { low: Position, high: Position }
 
+// A part of the search that's still to be tried. Its spans have been narrowed by the first
+// `watched_count` of the watched combinations, and after that, `split`'s span was halved.
+type Branch { spans: List<Span>, watched_count: Size = 0, split: SwatchId? = none }
+
 // Between calls, the shades at `positions` give every combination at least its ratio in `floors`.
 pub type Solver {
   curve: Curve,
@@ -68,7 +72,7 @@ pub fn Solver.fix(edit self, target: CombinationId) -> Outcome {
   earlier_floor = replace(edit @floors[target], @combinations[target].required)
   if @meets_floor(target, @positions) { return :solved }
 
-  outcome = @solve(@ramps.map(whole_span), preferred: @positions, watched: [target])
+  outcome = @solve(@ramps.map(whole_span), preferred: @positions, watched: Set.of([target]))
   if outcome is not :solved { @floors[target] = earlier_floor }
   outcome
 }
@@ -90,7 +94,7 @@ pub fn Solver.improve(edit self, group: [SwatchId]) -> Bool {
   for swatch in group { spans[swatch] = whole_span(@ramps[swatch]) }
 
   originals = @ramps.map(ramp => ramp.original)
-  @solve(spans, preferred: originals, watched: [], cheaper_than: @cost(@positions)) is :solved
+  @solve(spans, preferred: originals, watched: Set(), cheaper_than: @cost(@positions)) is :solved
 }
 
 fn whole_span(ramp: Ramp) -> Span { Span { low: 0, high: ramp.shades.size - 1 } }
@@ -104,25 +108,24 @@ fn Solver.solve(
   edit self,
   take start: List<Span>,
   preferred: [Position],
-  take watched: List<CombinationId>,
+  take watched: Set<CombinationId>,
   cheaper_than: Distance? = none,
 ) -> Outcome {
-  var pending: List<List<Span>> = [start]
+  var pending: List<Branch> = [Branch { spans: start }]
   var best: List<Position>? = none, cost_to_beat = cheaper_than, work = 0
   while work < if cost_to_beat is none { @effort.to_find } else { @effort.to_improve } {
-    var spans = pending.pop() else break
-    work += 1 + watched.size
-    if not @narrow(edit spans, watched) { continue }
+    var branch = pending.pop() else break
+    if not @narrow(edit branch, watched, edit work) { continue }
 
-    candidate: List<Position> = List.filled_by(spans.size, swatch => {
-      preferred[swatch].clamp(spans[swatch].low, spans[swatch].high)
+    candidate: List<Position> = List.filled_by(preferred.size, swatch => {
+      preferred[swatch].clamp(branch.spans[swatch].low, branch.spans[swatch].high)
     })
 
     cost = @cost(candidate)
     if cost_to_beat is some(limit) and cost >= limit { continue }
 
-    if watched.first_where(id => not @meets_floor(id, candidate)) is some(unmet) {
-      pending.append(@halves(spans, unmet, candidate))
+    if watched.keys().first_where(id => not @meets_floor(id, candidate)) is some(unmet) {
+      pending.append(@halves(branch, unmet, candidate))
       continue
     }
 
@@ -131,8 +134,8 @@ fn Solver.solve(
       best = candidate
       cost_to_beat = cost
     } else {
-      watched.append(broken)
-      pending.push(spans)
+      watched.extend(broken)
+      pending.push(branch)
     }
   }
 
@@ -144,39 +147,47 @@ fn Solver.solve(
 // that it's tried first. It takes the most used swatch, since settling that one settles the most.
 fn Solver.halves(
   self,
-  spans: [Span],
+  branch: Branch,
   unmet: CombinationId,
   candidate: [Position],
-) -> List<List<Span>> {
+) -> List<Branch> {
+  spans = branch.spans
   unsettled = @members[unmet].filter(id => spans[id].low < spans[id].high)
   swatch = unsettled.max_by(id => @uses[id].size)
     else panic("narrowing is exact once a combination's swatches are settled")
 
   middle = (spans[swatch].low + spans[swatch].high) / 2
-  var darker = copy spans, lighter = copy spans
-  darker[swatch].high = middle
-  lighter[swatch].low = middle + 1
+  var darker = Branch { ..branch, split: swatch }, lighter = Branch { ..branch, split: swatch }
+  darker.spans[swatch].high = middle
+  lighter.spans[swatch].low = middle + 1
   if candidate[swatch] <= middle { [lighter, darker] } else { [darker, lighter] }
 }
 
 // Trims the spans until no watched combination rules out any of their ends. Returns false if one of
 // those combinations can't be met.
-fn Solver.narrow(self, edit spans: List<Span>, watched: [CombinationId]) -> Bool {
-  loop {
-    var is_stable = true
-    for id in watched {
+fn Solver.narrow(self, edit branch: Branch, watched: Set<CombinationId>, edit work: Int) -> Bool {
+  var to_visit = Set.of(watched.keys()[branch.watched_count..])
+  branch.watched_count = watched.size
+  if branch.split.take() is some(swatch) { to_visit.extend(@uses[swatch]) }
+
+  edit spans = branch.spans
+  while not to_visit.is_empty() {
+    for id in replace(edit to_visit, Set()) {
+      if not watched.has(id) { continue }
+
+      work += 1
       for swatch in @members[id] {
         trimmed = spans[swatch].trimmed(part => {
           @could_meet_floor(id, each => if each == swatch { part } else { spans[each] })
         }) else return false
 
-        if trimmed != spans[swatch] { is_stable = false }
+        if trimmed != spans[swatch] { to_visit.extend(@uses[swatch]) }
         spans[swatch] = trimmed
       }
     }
-
-    if is_stable { return true }
   }
+
+  true
 }
 
 // Cuts the longest part that isn't possible from each end. Returns none if nothing is left.
