@@ -1,5 +1,5 @@
 // theme-contrast check THEME [--all]
-// theme-contrast repair THEME [--max-distance N]
+// theme-contrast repair THEME [--max-distance N] [--out FILE]
 import cli
 import io
 import system
@@ -21,6 +21,7 @@ data CheckOptions {
 
 data RepairOptions {
   max_distance: MaxDistance = 25,  // how far a color may move, where black to white is 100
+  out: cli.File?,                  // save the repaired theme in this file
 }
 
 type MaxDistance = Distance where it >= 0, "can't be negative"
@@ -37,6 +38,21 @@ fn read_theme(file: cli.File) -> Theme {
   theme_file.decode(source) catch e { fail Failure.bad_input("{file}: {e.message}") }
 }
 
+fn save_theme(theme: Theme, out: cli.File, original: cli.File) {
+  // **The supplied theme is never overwritten.**
+  claim before io.save_or_print(_, _) { io.is_same_file returned false }
+
+  is_original = io.is_same_file(out.path(), original.path()) catch e {
+    fail Failure.write_failed(e.unquoted())
+  }
+
+  if is_original { fail Failure.bad_input("--out can't be the theme itself") }
+
+  io.save_or_print(out.path(), add => add(theme_file.encode(theme))) catch e {
+    fail Failure.write_failed(e.unquoted())
+  }
+}
+
 fn print(text: Str) {
   io.with_stdout(add => add(text)) catch e {
     fail Failure.write_failed("the output is incomplete: {e}")
@@ -44,6 +60,8 @@ fn print(text: Str) {
 }
 
 fn exit_code(theme: Theme, curve: Curve) -> u8 {
+  claim (result == 0) == theme.combinations.all(combination => theme.passes(combination, curve))
+
   if theme.failure_count(curve) == 0 { 0 } else { 1 }
 }
 
@@ -58,6 +76,7 @@ fn run_repair(file: cli.File, options: RepairOptions) -> u8 {
   theme = read_theme(file)
   curve = Curve()
   proposal = search.propose(theme, options.max_distance, curve)
+  if options.out is some(out) { save_theme(proposal.repair.after, out, original: file) }
   print(report.of_repair(proposal, options.max_distance))
   exit_code(proposal.repair.after, curve)
 }

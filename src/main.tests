@@ -1,5 +1,7 @@
 // These tests run the real main, with the real C library, on a simulated machine.
-import server/scenarios { CommandResult, run_command, start_command, write_file }
+import server/scenarios {
+  CommandResult, check_all_or_nothing, read_file, run_command, start_command, write_file,
+}
 
 const desktop: Str = embed "../examples/desktop.json"
 
@@ -115,4 +117,33 @@ test "repair says what it can't fix, and exits with 1" with scenarios {
     expect run_command("repair theme.json --max-distance 3.11").exit_code == 0
     expect run_command("repair theme.json --max-distance -1").exit_code == 2
   })
+}
+
+test "the saved theme has the proposed colors, and passes" with scenarios {
+  repaired = desktop.replace("#181c24f0", "#13161df0").replace("#767676", "#6d6d6d")
+  with_tool(() => {
+    expect run_command("repair theme.json --out new.json").exit_code == 0
+    expect read_file("new.json") is some(saved)
+      and theme_file.decode(saved) == theme_file.decode(repaired)
+    expect run_command("check new.json")
+      == CommandResult { stdout: "Failing combinations: 0 of 4\n" }
+  })
+}
+
+test "the supplied theme isn't overwritten" with scenarios {
+  with_tool(() => {
+    expect run_command("repair theme.json --out ./theme.json")
+      == CommandResult { exit_code: 2, stderr: "theme-contrast: --out can't be the theme itself\n" }
+    expect read_file("theme.json") == desktop
+  })
+}
+
+test "a theme that can't be saved exits with 3" with scenarios {
+  with_tool(() => {
+    expect run_command("repair theme.json --out no/new.json").exit_code == 3
+  })
+}
+
+test "whatever fails, the saved theme is whole or isn't there" with scenarios {
+  with_tool(() => check_all_or_nothing("repair theme.json --out new.json"))
 }

@@ -1,4 +1,4 @@
-// Reads a theme from its JSON file.
+// Reads and writes a theme's JSON file.
 import colors { Color }
 import json { Json }
 import ./contrast { Ratio }
@@ -67,4 +67,34 @@ fn check_opaque(base: Swatch, place: Str) {
 
 fn invalid(place: Str, reason: Str) -> InvalidTheme {
   InvalidTheme { message: "{json.quote(place)}: {reason}" }
+}
+
+pub fn encode(theme: Theme) -> Text {
+  var controls = Map<Text, States>()
+  for combination in theme.combinations {
+    layering = layering_of(combination, theme.swatches)
+    if edit controls.get(combination.control) is some(states) {
+      states[combination.state] = layering
+    } else {
+      controls[combination.control] = Map.of_pairs([(combination.state, layering)])
+    }
+  }
+
+  file = ThemeFile {
+    colors: Map.of(theme.swatches, swatch => (swatch.name, swatch.color)),
+    locked: theme.swatches.filter(swatch => swatch.is_locked).map(swatch => swatch.name),
+    controls,
+  }
+
+  json.pretty(json.encode(file)) + "\n"
+}
+
+fn layering_of(combination: Combination, swatches: [Swatch]) -> Layering {
+  overlay = combination.above_text.map(id => swatches[id].name)
+  Layering {
+    background: ([combination.base] + combination.below_text).map(id => swatches[id].name),
+    text: swatches[combination.text].name,
+    overlay: if overlay.is_empty() { none } else { overlay },
+    ratio: combination.required,
+  }
 }

@@ -1,4 +1,4 @@
-import ./samples { color }
+import ./samples { Rgb, color }
 
 const sample = `
   {
@@ -29,6 +29,24 @@ test "a theme is read with its locks and layers" {
       },
     ],
   }
+}
+
+test "a theme reads back as it was written" (ink: Rgb, alpha: u8, name: Text, required: Ratio) {
+  var theme = decode(sample)
+  theme.swatches[1] = Swatch {
+    name: "ink{name}",
+    color: ink.color().with_alpha(alpha),
+    is_locked: false,
+  }
+
+  theme.combinations.push(Combination {
+    ..theme.combinations[0],
+    state: "plain",
+    above_text: [],
+    required,
+  })
+
+  expect decode(encode(theme)) == theme
 }
 
 fn refusal(source: Str) -> Text {
