@@ -13,7 +13,7 @@ type States = Map<Text, Layering> where it.size > 0, "needs at least one state"
 data Layering { background: Background, text: Text, overlay: List<Text>?, ratio: Ratio }
 type Background = List<Text> where it.size > 0, "needs at least one layer"
 
-ThemeFile is Json
+ThemeFile is Json { is_saved = true }
 
 pub data InvalidTheme { message: Text }
 
