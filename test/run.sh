@@ -27,3 +27,10 @@ expect_text err 'no such file or folder'
 
 expect_exit 0 "$PROGRAM" --help
 expect_text out usage
+
+expect_exit 0 "$PROGRAM" repair theme.json --out repaired.json
+expect_exit 0 "$PROGRAM" check repaired.json
+
+ln -s theme.json link.json
+expect_exit 2 "$PROGRAM" repair theme.json --out link.json
+expect_text theme.json '#767676'
