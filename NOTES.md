@@ -21,3 +21,16 @@
 4. What a repair calls fixed does pass with the whole channel values that it prints and saves.
 5. A repair changes only colors, never their opacity, and none by more than the allowed distance.
 6. The theme that I supplied is never overwritten.
+
+## Other rules
+- A color is read as four 8-bit sRGB channels, so an opacity of 0.5 is 128/255, and a CSS color
+  outside sRGB is clipped to it.
+- Ratios are rounded down to three places, and distances up to two.
+- A ratio within about one part in 10^11 of its threshold fails if `pow` can't settle which side it's
+  on. Exact ones, such as 21 for black on white, pass.
+- A translucent color's distance is measured as if it were opaque.
+- Among repairs, the search prefers the least total distance, counting 1 more for each changed color.
+- The same theme and options give the same repair on every run.
+- `--out` saves the theme even if some combinations still fail, and replaces any other file of that
+  name. It writes every color in hex.
+- An unknown field or color name, a repeated name, and a theme or control with no states are refused.

@@ -2,7 +2,6 @@
 //
 // pow is only used to fill a table. From there on the arithmetic is in integers, and each
 // brightness is a pair of bounds, so that no rounding can raise a ratio.
-import arrays
 import colors { Color }
 import ./libm { Libm }
 
@@ -45,13 +44,8 @@ pub fn Curve.new() -> Curve {
   curve
 }
 
-// Returns the light of the red, green and blue channels, each from 0 to 1.
-pub fn Curve.linear_light(self, color: Color) -> [F64; 3] {
-  arrays.map(
-    [color.red(), color.green(), color.blue()],
-    value => F64(@low[value]) / F64(full_light),
-  )
-}
+// Returns a channel value's light, from 0 to 1.
+pub fn Curve.light(self, value: u8) -> F64 { F64(@low[value]) / F64(full_light) }
 
 fn luminance(lights: [Light; 256], pixel: Color) -> Luminance {
   2126 * lights[pixel.red()] + 7152 * lights[pixel.green()] + 722 * lights[pixel.blue()] + flare

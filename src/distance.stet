@@ -1,5 +1,4 @@
 // Measures how different two colors look, as their distance in Björn Ottosson's Oklab space.
-import arrays
 import colors { Color }
 import ./contrast { Curve }
 import ./libm { Libm }
@@ -21,16 +20,19 @@ const roots_to_oklab: [Vector; 3] = [
   [0.0259040371, 0.7827717662, -0.8086757660],
 ]
 
+fn dot(a: [F64], b: [F64]) -> F64 { a[0] * b[0] + a[1] * b[1] + a[2] * b[2] }
+
 fn transform(matrix: [Vector; 3], vector: [F64]) -> Vector {
   require vector.size == 3
 
-  arrays.map(matrix, row => row[0] * vector[0] + row[1] * vector[1] + row[2] * vector[2])
+  [dot(matrix[0], vector), dot(matrix[1], vector), dot(matrix[2], vector)]
 }
 
 fn to_oklab(palette: [Color], curve: Curve) -> List<Vector> {
   var cones = List<F64>()
   for color in palette {
-    cones.extend(transform(light_to_cones, curve.linear_light(color)))
+    light = [curve.light(color.red()), curve.light(color.green()), curve.light(color.blue())]
+    cones.extend(transform(light_to_cones, light))
   }
 
   roots = Libm.cbrt(cones)
