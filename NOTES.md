@@ -5,9 +5,9 @@
   rounded to the nearest whole channel value. The ratio is that of the two pixels that result. A
   desktop that blends in linear light, or rounds another way, shows other pixels.
 - **Which contrast ratio?** WCAG 2's, from 1 to 21.
-- **What is "nearby"?** A color mixed with black or with white, so that it keeps its hue and a gray
-  stays gray, up to a distance of 25 in Oklab, where black to white is 100. The user can choose
-  another distance.
+- **What is "nearby"?** A color mixed with any number of 255ths of black or of white, so that it
+  keeps its hue and a gray stays gray, up to a distance of 25 in Oklab, where black to white is 100.
+  The user can choose another distance.
 - **May a repair change opacity?** No. So text that is too faint in any color stays failing.
 - **What if not everything can be fixed?** The repair fixes what it can and lists the rest. If two
   fixes rule each other out, the one that comes first in the file wins.

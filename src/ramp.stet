@@ -7,8 +7,9 @@ import ./theme { Swatch }
 
 pub data Shade { color: Color, distance: Distance }
 
-// A color's shades, from the darkest to the lightest. The search relies on two things: no channel
-// ever falls along a ramp, and the distance grows with each step away from the original.
+// A color's shades, from the darkest to the lightest. The search relies on no channel ever falling
+// along a ramp. The distances are only roughly in order: a mix is rounded, which shifts its hue, so
+// it can be nearer to the original than the mix before it.
 pub data Ramp { shades: List<Shade>, original: Position } where original < shades.size
 
 // An index into a ramp's shades.
@@ -31,15 +32,15 @@ pub fn Ramp.new(swatch: Swatch, max_distance: Distance, curve: Curve) -> Ramp {
 // Mixes more and more of `end` into the color. Each mix is rounded to whole channel values before
 // anything is measured.
 fn shades_toward(end: Color, color: Color, max_distance: Distance, curve: Curve) -> List<Shade> {
-  mixes = List.filled_by(256, share => {
+  var mixes = List.filled_by(256, share => {
     blend.over(end.with_alpha(u8(share)), color).with_alpha(color.alpha())
   })
 
-  var shades = List<Shade>(), farthest: Distance = 0
-  for share, how_far in distance.from(color, mixes, curve) {
-    if farthest < how_far <= max_distance {
-      shades.push(Shade { color: mixes[share], distance: how_far })
-      farthest = how_far
+  mixes.dedup()
+  var shades = List<Shade>()
+  for at, how_far in distance.from(color, mixes, curve) {
+    if mixes[at] != color and how_far <= max_distance {
+      shades.push(Shade { color: mixes[at], distance: how_far })
     }
   }
 

@@ -1,4 +1,4 @@
-import ./samples { Rgb, color }
+import ./samples { Rgb, color, mixes_within }
 
 fn ramp_of(original: Color, max_distance: Distance) -> Ramp {
   Ramp(Swatch { name: "ink", color: original, is_locked: false }, max_distance, Curve())
@@ -19,6 +19,21 @@ test "a ramp stops at the distance, on both sides" {
   expect ramp_of(color("#808080"), 0).shades.size == 1
 }
 
+test "a ramp has every mix within the distance, and nothing else" (
+  rgb: Rgb,
+  alpha: u8,
+  limit: u16,
+) {
+  (original, max_distance) = (rgb.color().with_alpha(alpha), Distance.units(limit % 10_001))
+  expect ramp_of(original, max_distance).shades == mixes_within(original, max_distance, Curve())
+}
+
+test "a ramp goes on past a mix that's too far, to one that's nearer" {
+  // The mix before this one is 8.33 away.
+  expect ramp_of(color("#e1fc67"), 8.25).shades.last()
+    == Shade { color: color("#f0feb3"), distance: 8.25 }
+}
+
 test "a ramp is ordered as the search needs, and keeps its opacity" (
   rgb: Rgb,
   alpha: u8,
@@ -35,6 +50,6 @@ test "a ramp is ordered as the search needs, and keeps its opacity" (
     expect darker.color.red() <= lighter.color.red()
     expect darker.color.green() <= lighter.color.green()
     expect darker.color.blue() <= lighter.color.blue()
-    expect (darker.distance < lighter.distance) == (position > ramp.original)
+    expect darker.color != lighter.color
   }
 }

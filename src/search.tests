@@ -47,6 +47,16 @@ test "one lighter background is preferred to three darker texts" {
   expect palette(propose(theme, 25, Curve())) == "#f4f4f4 #707070 #707070 #707070"
 }
 
+test "a mix isn't overlooked for being no farther than the one before it" {
+  theme = Theme {
+    swatches: [free("#fe83d4"), locked("black")],
+    combinations: [text_on(0, 1, 18.979)],
+  }
+
+  expect palette(propose(theme, each(24.87, 25, 100), Curve())) == "#ffeffa #000000"
+  expect palette(propose(theme, 24.86, Curve())) == "#fe83d4 #000000"
+}
+
 // Makes a theme of three colors, which may share any roles. Each required ratio is close to the
 // actual one, so that most failures can be fixed, and a fix often threatens another combination.
 fn tight_theme(seed: u64) -> Theme {
