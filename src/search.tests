@@ -1,8 +1,7 @@
 import colors
 import random
 import ./distance
-import ./ramp { Ramp }
-import ./samples { free, locked, text_on }
+import ./samples { free, locked, mixes_within, text_on }
 import ./contrast { Ratio, Thousandths }
 import ./theme { Combination, Swatch }
 
@@ -57,57 +56,124 @@ test "a mix isn't overlooked for being no farther than the one before it" {
   expect palette(propose(theme, 24.86, Curve())) == "#fe83d4 #000000"
 }
 
-// Makes a theme of three colors, which may share any roles. Each required ratio is close to the
-// actual one, so that most failures can be fixed, and a fix often threatens another combination.
-fn tight_theme(seed: u64) -> Theme {
-  var rng = random.new(seed), theme = Theme { swatches: [], combinations: [] }
+// Makes a theme of three colors, which may share any roles. It requires nothing of them yet.
+fn small_theme(edit rng: random.Rng) -> Theme {
+  var theme = Theme { swatches: [], combinations: [] }
   for id in 0..3 {
     opaque = colors.rgb(u8(rng.below(256)), u8(rng.below(256)), u8(rng.below(256)))
     color = if id < 2 { opaque } else { opaque.with_alpha(u8(rng.below(256))) }
     theme.swatches.push(Swatch { name: "{id}", color, is_locked: rng.below(4) == 0 })
   }
 
-  curve = Curve()
   for _ in 0..4 {
     var combination = text_on(rng.below(3), rng.below(2), 1)
     if rng.below(2) == 0 { combination.below_text.push(2) }
     if rng.below(4) == 0 { combination.above_text.push(2) }
-    nearby = Thousandths.units(theme.ratio(combination, curve).units * (92 + rng.below(16)) / 100)
-    combination.required = nearby.clamp(1, 21)
     theme.combinations.push(combination)
   }
 
   theme
 }
 
-// Lists the theme in every choice of shades that spoils no combination.
-fn harmless_variants(theme: Theme, max_distance: Distance, curve: Curve) -> List<Theme> {
-  var variants: List<Theme> = [theme]
+// Each required ratio is within `percent` of the actual one, so that most failures can be fixed,
+// and a fix often threatens another combination.
+fn tight_theme(seed: u64, percent: Int = 8) -> Theme {
+  var rng = random.new(seed), theme = small_theme(edit rng)
+  curve = Curve()
+  for id in 0..theme.combinations.size {
+    actual = theme.ratio(theme.combinations[id], curve)
+    nearby = Thousandths.units(actual.units * (100 - percent + rng.below(2 * percent)) / 100)
+    theme.combinations[id].required = nearby.clamp(1, 21)
+  }
+
+  theme
+}
+
+// A recolored theme, and its total distance, counting 1 more for each changed color.
+data Variant { theme: Theme, cost: Distance }
+
+// Lists the theme in every choice of mixes that spoils no combination.
+fn harmless_variants(theme: Theme, max_distance: Distance, curve: Curve) -> List<Variant> {
+  var variants: List<Variant> = [Variant { theme, cost: 0 }]
   for id, swatch in theme.swatches {
-    shades = Ramp(swatch, max_distance, curve).shades
-    variants = variants.flat_map(variant => shades.map(shade => {
+    if swatch.is_locked { continue }
+
+    mixes = mixes_within(swatch.color, max_distance, curve)
+    variants = variants.flat_map(variant => mixes.map(mix => {
       var recolored = variant
-      recolored.swatches[id].color = shade.color
+      recolored.theme.swatches[id].color = mix.color
+      if mix.color != swatch.color { recolored.cost += mix.distance + 1 }
       recolored
     }))
   }
 
   variants.filter(variant => theme.combinations.all(combination => {
-    variant.passes(combination, curve)
-      or variant.ratio(combination, curve) >= theme.ratio(combination, curve)
+    variant.theme.passes(combination, curve)
+      or variant.theme.ratio(combination, curve) >= theme.ratio(combination, curve)
   }))
 }
 
-test "the search fixes whatever trying every palette would" (seed: u64) {
-  (theme, curve) = (tight_theme(seed), Curve())
-  var best = harmless_variants(theme, 1, curve)
+// Keeps the variants that fix each combination that can still be fixed, in the theme's order.
+fn best_variants(theme: Theme, max_distance: Distance, curve: Curve) -> List<Variant> {
+  var best = harmless_variants(theme, max_distance, curve)
   for combination in theme.combinations {
-    passing = best.filter(variant => variant.passes(combination, curve))
+    passing = best.filter(variant => variant.theme.passes(combination, curve))
     if not passing.is_empty() { best = passing }
   }
 
-  proposal = propose(theme, 1, curve)
-  expect best.has(proposal.repair.after) and proposal.gave_up_on.is_empty()
+  best
+}
+
+// The farther the colors may go, the fewer can be free if every palette is to be tried.
+table Reach | free_count: Size | max_distance: Distance | percent: Int {
+  short     | 3                | 1                      | 8
+  middle    | 2                | 5                      | 25
+  usual     | 1                | 25                     | 80
+  unlimited | 1                | 100                    | 200
+}
+
+fn Reach.theme(self, seed: u64) -> Theme {
+  var theme = tight_theme(seed, @percent)
+  for extra in @free_count..3 { theme.swatches[(Int(seed % 3) + extra) % 3].is_locked = true }
+  theme
+}
+
+test "the search fixes whatever trying every palette would" (seed: u64) {
+  curve = Curve()
+  for reach in Reach.all {
+    theme = reach.theme(seed)
+    proposal = propose(theme, reach.max_distance, curve)
+    best = best_variants(theme, reach.max_distance, curve)
+    expect best.any(variant => variant.theme == proposal.repair.after)
+    expect proposal.gave_up_on.is_empty()
+  }
+}
+
+// Picks a mix for each free color, and has the theme require exactly the ratios that those give.
+// Returns how far the farthest of them is.
+fn plant_a_repair(edit theme: Theme, edit rng: random.Rng, curve: Curve) -> Distance {
+  var repaired = copy theme, farthest: Distance = 0
+  for edit swatch in repaired.swatches {
+    if swatch.is_locked { continue }
+
+    mixes = mixes_within(swatch.color, 40, curve)
+    mix = mixes[rng.below(mixes.size)]
+    swatch.color = mix.color
+    farthest = max(farthest, mix.distance)
+  }
+
+  for edit combination in theme.combinations {
+    combination.required = repaired.ratio(combination, curve)
+  }
+
+  farthest
+}
+
+test "a repair that has no ratio or distance to spare is found" (seed: u64) {
+  curve = Curve()
+  var rng = random.new(seed), theme = small_theme(edit rng)
+  max_distance = plant_a_repair(edit theme, edit rng, curve)
+  expect propose(theme, max_distance, curve).repair.after.failure_count(curve) == 0
 }
 
 test "each distance is the real one, and within the limit" (seed: u64, limit: u8) {
