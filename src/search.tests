@@ -149,6 +149,33 @@ test "the search fixes whatever trying every palette would" (seed: u64) {
   }
 }
 
+test "a lone failure gets the cheapest repair that there is" (seed: u64) {
+  curve = Curve()
+  for reach in Reach.all {
+    var theme = reach.theme(seed)
+    failing = theme.combinations.filter(combination => not theme.passes(combination, curve))
+    passing = theme.combinations.filter(combination => theme.passes(combination, curve))
+    theme.combinations = passing + failing.first_items(1)
+
+    repaired = propose(theme, reach.max_distance, curve).repair.after
+    best = best_variants(theme, reach.max_distance, curve)
+    expect best.first_where(variant => variant.theme == repaired)?.cost
+      == best.map(variant => variant.cost).min()
+  }
+}
+
+// Each of these colors has mixes that are nearer than the mix before them.
+test "whatever ratio a mix reaches, text gets the nearest mix that does" {
+  (ink, paper) = each(("#fe83d4", "black"), ("#e1fc67", "black"), ("#01310a", "white"))
+  (swatches, curve) = ([free(ink), locked(paper)], Curve())
+  mixes = mixes_within(swatches[0].color, 25, curve)
+  for required in mixes.map(mix => curve.ratio(mix.color, swatches[1].color)) {
+    passing = mixes.filter(mix => curve.ratio(mix.color, swatches[1].color) >= required)
+    proposal = propose(Theme { swatches, combinations: [text_on(0, 1, required)] }, 25, curve)
+    expect proposal.distances[0] == passing.map(mix => mix.distance).min()
+  }
+}
+
 // Picks a mix for each free color, and has the theme require exactly the ratios that those give.
 // Returns how far the farthest of them is.
 fn plant_a_repair(edit theme: Theme, edit rng: random.Rng, curve: Curve) -> Distance {

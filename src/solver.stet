@@ -118,7 +118,7 @@ fn Solver.solve(
     if not @narrow(edit branch, watched, edit work) { continue }
 
     candidate: List<Position> = List.filled_by(preferred.size, swatch => {
-      preferred[swatch].clamp(branch.spans[swatch].low, branch.spans[swatch].high)
+      branch.spans[swatch].first_choice(@ramps[swatch], preferred[swatch])
     })
 
     cost = @cost(candidate)
@@ -141,6 +141,19 @@ fn Solver.solve(
 
   @positions = best else return if pending.is_empty() { :impossible } else { :gave_up }
   :solved
+}
+
+// Returns the position to try first, which is the nearest to the preferred one. But if the swatch
+// has to go farther out than that, it's the cheapest, since a branch is dropped on its candidate's
+// cost.
+fn Span.first_choice(self, ramp: Ramp, preferred: Position) -> Position {
+  if @low <= preferred <= @high { return preferred }
+  if @low <= max(preferred, ramp.original) and min(preferred, ramp.original) <= @high {
+    return preferred.clamp(@low, @high)
+  }
+
+  cheapest = ramp.shades[@low..=@high].find_min_by(shade => shade.distance)
+  @low + (cheapest else panic("a span isn't empty"))
 }
 
 // Splits the span of one of the combination's swatches. The half with the candidate comes last, so
