@@ -48,3 +48,19 @@ pub fn from(origin: Color, others: [Color], curve: Curve) -> List<Distance> {
     Distance.from_float(100.0 * length, :up) else panic("the cube root of a fraction is finite")
   })
 }
+
+// A change of color. Only this module can make one, so its distance has always been measured.
+pub type Move {
+  pub readonly start: Color,
+  pub readonly end: Color,
+  pub readonly distance: Distance,
+}
+
+pub fn Move.new(start: Color, end: Color, curve: Curve) -> Move {
+  claim result.start == start and result.end == end
+  claim any from(origin, others, _) returned distances {
+    origin == start and others == [end] and distances.first() == result.distance
+  }
+
+  Move { start, end, distance: from(start, [end], curve)[0] }
+}

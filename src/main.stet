@@ -77,7 +77,7 @@ fn run_repair(file: cli.File, options: RepairOptions) -> u8 {
   curve = Curve()
   proposal = search.propose(theme, options.max_distance, curve)
   if options.out is some(out) { save_theme(proposal.repair.after, out, original: file) }
-  print(report.of_repair(proposal, options.max_distance))
+  print(report.of_repair(proposal))
   exit_code(proposal.repair.after, curve)
 }
 

@@ -2,9 +2,16 @@
 // colors, so they're rechecked here, and the claims say that no Repair can skip that check.
 import colors { Color }
 import ./contrast { Curve, Ratio }
+import ./distance { Distance, Move }
 import ./theme { Combination, Swatch, Theme }
 
-pub type Repair { pub readonly before: Theme, pub readonly after: Theme, pub readonly curve: Curve }
+pub type Repair {
+  pub readonly before: Theme,
+  pub readonly after: Theme,
+  pub readonly moves: List<Move>,  // For each swatch.
+  pub readonly max_distance: Distance,
+  pub readonly curve: Curve,
+}
   // Nothing changes but colors, and those keep their opacity.
   claim @after.combinations == @before.combinations
   claim @after.swatches.size == @before.swatches.size
@@ -17,6 +24,14 @@ pub type Repair { pub readonly before: Theme, pub readonly after: Theme, pub rea
   // **Locked colors never change.**
   claim every id, swatch in @before.swatches {
     if swatch.is_locked { @after.swatches[id].color == swatch.color }
+  }
+
+  // **No color moves too far,** as measured from its old value to its new one.
+  claim @moves.size == @before.swatches.size
+  claim every id, move in @moves {
+    move.start == @before.swatches[id].color
+      and move.end == @after.swatches[id].color
+      and move.distance <= @max_distance
   }
 
   // **A passing combination never comes to fail.**
@@ -39,23 +54,33 @@ fn may_recolor(swatch: Swatch, color: Color) -> Bool {
   if swatch.is_locked { color == swatch.color } else { color.alpha() == swatch.color.alpha() }
 }
 
-// Gives each swatch its color from the palette, or returns none if that would break a rule.
-pub fn Repair.checked(before: Theme, palette: [Color], curve: Curve) -> Repair? {
-  require palette.size == before.swatches.size
-  claim if result is some(repair) { repair.before == before and repair.curve == curve }
+// Makes one move for each swatch, or returns none if that would break a rule.
+pub fn Repair.checked(
+  before: Theme,
+  moves: [Move],
+  max_distance: Distance,
+  curve: Curve,
+) -> Repair? {
+  require moves.size == before.swatches.size
+  require every id, move in moves { move.start == before.swatches[id].color }
+  claim if result is some(repair) {
+    repair.before == before and repair.max_distance == max_distance and repair.curve == curve
+  }
 
-  for id, swatch in before.swatches {
-    if not may_recolor(swatch, palette[id]) { return none }
+  for id, move in moves {
+    if move.distance > max_distance or not may_recolor(before.swatches[id], move.end) {
+      return none
+    }
   }
 
   swatches =
-    List.filled_by(palette.size, id => Swatch { ..before.swatches[id], color: palette[id] })
+    List.filled_by(moves.size, id => Swatch { ..before.swatches[id], color: moves[id].end })
   after = Theme { swatches, combinations: before.combinations }
   for combination in before.combinations {
     if after.ratio(combination, curve) < ratio_to_keep(before, combination, curve) { return none }
   }
 
-  Repair { before, after, curve }
+  Repair { before, after, moves, max_distance, curve }
 }
 
 pub type Status = still_passes | fixed | failing

@@ -1,13 +1,15 @@
 import ./samples { color, free, locked, text_on }
 
 // One gray is the text of a light button, where it fails, and of a dark menu, where it's at 3.245.
-fn repair_with(palette: [Str], menu_needs: Ratio = 3) -> Repair? {
+fn repair_with(palette: [Str], menu_needs: Ratio = 3, max_distance: Distance = 25) -> Repair? {
   theme = Theme {
     swatches: [locked("#f0f0f0"), free("#767676"), free("#282828")],
     combinations: [text_on(1, 0, 4.5), text_on(1, 2, menu_needs)],
   }
 
-  Repair.checked(theme, palette.map(color), Curve())
+  curve = Curve()
+  moves = List.filled_by(3, id => Move(theme.swatches[id].color, color(palette[id]), curve))
+  Repair.checked(theme, moves, max_distance, curve)
 }
 
 test "a palette that serves both uses is accepted" {
@@ -30,4 +32,10 @@ test "a change to a locked color is refused, though it would help" {
 
 test "a change of opacity is refused" {
   expect repair_with(["#f0f0f0", "#767676fe", "#282828"]) is none
+}
+
+test "a color may move by the allowed distance, and not a hundredth more" {
+  palette = ["#f0f0f0", "#6d6d6d", "#242424"]
+  expect repair_with(palette, max_distance: 3.11) is not none
+  expect repair_with(palette, max_distance: 3.1) is none
 }

@@ -1,7 +1,6 @@
 // Words what the commands print.
 import unicode { Align }
 import ./contrast { Curve }
-import ./distance { Distance }
 import ./repair { Repair, Status }
 import ./search { Proposal }
 import ./theme { Theme }
@@ -30,21 +29,21 @@ pub fn of_check(theme: Theme, curve: Curve, lists_all: Bool) -> Text {
 }
 
 // Lists the new colors, and what they do to the combinations.
-pub fn of_repair(proposal: Proposal, max_distance: Distance) -> Text {
+pub fn of_repair(proposal: Proposal) -> Text {
   repair = proposal.repair
-  changed_colors(repair, proposal.distances)
+  changed_colors(repair)
     + affected_combinations(repair)
-    + reasons_for_failures(proposal, max_distance)
+    + reasons_for_failures(proposal)
     + "{verdict(repair.after, repair.curve)} after the repair, "
     + "{repair.before.failure_count(repair.curve)} before\n"
 }
 
-fn changed_colors(repair: Repair, distances: [Distance]) -> Text {
+fn changed_colors(repair: Repair) -> Text {
   var rows = List<List<Text>>()
   for id, swatch in repair.before.swatches {
     proposed = repair.after.swatches[id].color
     if proposed != swatch.color {
-      rows.push([swatch.name, "{swatch.color}", "{proposed}", "{distances[id]}"])
+      rows.push([swatch.name, "{swatch.color}", "{proposed}", "{repair.moves[id].distance}"])
     }
   }
 
@@ -79,7 +78,7 @@ table label(status: Status) -> Str {
   :failing      => "FAIL"
 }
 
-fn reasons_for_failures(proposal: Proposal, max_distance: Distance) -> Text {
+fn reasons_for_failures(proposal: Proposal) -> Text {
   theme = proposal.repair.after
   var rows = List<List<Text>>()
   for id, combination in theme.combinations {
@@ -88,7 +87,7 @@ fn reasons_for_failures(proposal: Proposal, max_distance: Distance) -> Text {
     reason: Text = if proposal.gave_up_on.has(id) {
       "the search gave up, so a fix may exist"
     } else {
-      "no shades within {max_distance} fix it and spoil nothing else"
+      "no shades within {proposal.repair.max_distance} fix it and spoil nothing else"
     }
 
     rows.push([combination.control, combination.state, reason])

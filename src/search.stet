@@ -1,13 +1,12 @@
 // Proposes a repair for a whole theme.
 import ./contrast { Curve }
-import ./distance { Distance }
+import ./distance { Distance, Move }
 import ./repair { Repair }
 import ./solver { CombinationId, Effort, Solver }
 import ./theme { Theme }
 
 pub data Proposal {
   repair: Repair,
-  distances: List<Distance>,        // How far each swatch moves.
   gave_up_on: List<CombinationId>,  // These still fail, though a fix may exist.
 }
 
@@ -18,6 +17,7 @@ pub fn propose(
   effort: Effort = Effort {},
 ) -> Proposal {
   claim result.repair.before == theme and result.repair.curve == curve
+  claim result.repair.max_distance == max_distance
 
   var solver = Solver(theme, max_distance, curve, effort), gave_up_on = List<CombinationId>()
   for id in 0..theme.combinations.size {
@@ -27,10 +27,11 @@ pub fn propose(
   shrink_changes(edit solver, theme.swatches.size)
 
   shades = solver.shades()
-  repair = Repair.checked(theme, shades.map(shade => shade.color), curve)
-    else panic("the solver keeps every lock and every floor")
+  moves = List.filled_by(shades.size, id => Move(theme.swatches[id].color, shades[id].color, curve))
+  repair = Repair.checked(theme, moves, max_distance, curve)
+    else panic("the solver keeps every lock, every floor and the distance")
   gave_up_on.retain(id => not repair.after.passes(theme.combinations[id], curve))
-  Proposal { repair, distances: shades.map(shade => shade.distance), gave_up_on }
+  Proposal { repair, gave_up_on }
 }
 
 // Each fix was chosen without knowing of the later ones, so together they may change more than they

@@ -172,7 +172,7 @@ test "whatever ratio a mix reaches, text gets the nearest mix that does" {
   for required in mixes.map(mix => curve.ratio(mix.color, swatches[1].color)) {
     passing = mixes.filter(mix => curve.ratio(mix.color, swatches[1].color) >= required)
     proposal = propose(Theme { swatches, combinations: [text_on(0, 1, required)] }, 25, curve)
-    expect proposal.distances[0] == passing.map(mix => mix.distance).min()
+    expect proposal.repair.moves[0].distance == passing.map(mix => mix.distance).min()
   }
 }
 
@@ -207,8 +207,8 @@ test "each distance is the real one, and within the limit" (seed: u64, limit: u8
   (theme, curve) = (tight_theme(seed), Curve())
   proposal = propose(theme, Distance(limit), curve)
   for id, swatch in proposal.repair.after.swatches {
-    expect [proposal.distances[id]]
+    expect [proposal.repair.moves[id].distance]
       == distance.from(theme.swatches[id].color, [swatch.color], curve)
-    expect proposal.distances[id] <= Distance(limit)
+    expect proposal.repair.moves[id].distance <= Distance(limit)
   }
 }
