@@ -54,6 +54,13 @@ fn may_recolor(swatch: Swatch, color: Color) -> Bool {
   if swatch.is_locked { color == swatch.color } else { color.alpha() == swatch.color.alpha() }
 }
 
+fn recolored(theme: Theme, moves: [Move]) -> Theme {
+  require moves.size == theme.swatches.size
+
+  swatches = List.filled_by(moves.size, id => Swatch { ..theme.swatches[id], color: moves[id].end })
+  Theme { swatches, combinations: theme.combinations }
+}
+
 // Makes one move for each swatch, or returns none if that would break a rule.
 pub fn Repair.checked(
   before: Theme,
@@ -67,15 +74,33 @@ pub fn Repair.checked(
     repair.before == before and repair.max_distance == max_distance and repair.curve == curve
   }
 
+  // The repaired theme has the proposed colors.
+  claim if result is some(repair) {
+    every id, move in moves { repair.after.swatches[id].color == move.end }
+  }
+
+  // **A harmless palette is accepted,** and no other is.
+  spec are_moves_allowed = every id, move in moves {
+    move.distance <= max_distance
+      and move.end.alpha() == move.start.alpha()
+      and (move.end == move.start or not before.swatches[id].is_locked)
+  }
+
+  claim if recolored(before, moves) returns proposed {
+    (result is not none)
+      == (are_moves_allowed and every combination in before.combinations {
+        proposed.passes(combination, curve)
+          or proposed.ratio(combination, curve) >= before.ratio(combination, curve)
+      })
+  }
+
   for id, move in moves {
     if move.distance > max_distance or not may_recolor(before.swatches[id], move.end) {
       return none
     }
   }
 
-  swatches =
-    List.filled_by(moves.size, id => Swatch { ..before.swatches[id], color: moves[id].end })
-  after = Theme { swatches, combinations: before.combinations }
+  after = recolored(before, moves)
   for combination in before.combinations {
     if after.ratio(combination, curve) < ratio_to_keep(before, combination, curve) { return none }
   }
@@ -88,7 +113,8 @@ pub type Status = still_passes | fixed | failing
 pub fn Repair.status(self, combination: Combination) -> Status {
   // **Fixed means that the new colors pass,** and that the old ones didn't.
   claim (result is :failing) == not @after.passes(combination, @curve)
-  claim if result is :fixed { not @before.passes(combination, @curve) }
+  claim (result is :fixed)
+    == (@after.passes(combination, @curve) and not @before.passes(combination, @curve))
 
   if not @after.passes(combination, @curve) { return :failing }
   if @before.passes(combination, @curve) { :still_passes } else { :fixed }
