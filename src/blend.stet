@@ -1,18 +1,60 @@
 // Paints one color over another, as a compositor with 8-bit sRGB channels does.
 import colors { Color }
 
+pub type Channel = red | green | blue
+
+pub spec fn Channel.value_in(self, color: Color) -> Int {
+  match self {
+    :red => color.red()
+    :green => color.green()
+    :blue => color.blue()
+  }
+}
+
+// The whole number that's nearest to `alpha` 255ths of the way from `bottom` to `top`.
+pub spec fn nearest_mix(top: Int, bottom: Int, alpha: Int) -> Int {
+  claim -127 <= 255 * (result - bottom) - alpha * (top - bottom) <= 127
+
+  bottom + (2 * alpha * (top - bottom) + 255).floor_div(510)
+}
+
+// One channel of the pixel that shows when the layers are painted on the base, from the bottom up.
+pub spec fn stacked(base: Color, layers: [Color], channel: Channel) -> Int {
+  top = layers.last() else return channel.value_in(base)
+  nearest_mix(channel.value_in(top), stacked(base, layers[..layers.size - 1], channel), top.alpha())
+}
+
+pub spec fn shows(pixel: Color, base: Color, layers: [Color]) -> Bool {
+  every channel: Channel { channel.value_in(pixel) == stacked(base, layers, channel) }
+}
+
 // Returns the whole channel value that's nearest to `alpha` 255ths of `top` and the rest of
 // `bottom`. Since 255 is odd, there's never a tie.
 fn mix(top: u8, bottom: u8, alpha: u8) -> u8 {
   claim -127 <= 255 * (Int(result) - bottom) - alpha * (Int(top) - bottom) <= 127
+  claim result == nearest_mix(top, bottom, alpha)
 
   weighted: Int = Int(top) * alpha + Int(bottom) * (255 - alpha)
   u8((weighted + 127) / 255)
 }
 
+// This is colors.rgb, with a claim that spares other proofs from unpacking a Color's bits.
+fn opaque(red: u8, green: u8, blue: u8) -> Color {
+  claim result.red() == red and result.green() == green and result.blue() == blue
+  claim result.alpha() == 255
+
+  colors.rgb(red, green, blue)
+}
+
 // Returns the opaque pixel that shows when `top` covers `bottom`, whose own alpha is ignored.
 pub fn over(top: Color, bottom: Color) -> Color {
-  colors.rgb(
+  claim result.alpha() == 255
+  claim every channel: Channel {
+    channel.value_in(result)
+      == nearest_mix(channel.value_in(top), channel.value_in(bottom), top.alpha())
+  }
+
+  opaque(
     mix(top.red(), bottom.red(), top.alpha()),
     mix(top.green(), bottom.green(), top.alpha()),
     mix(top.blue(), bottom.blue(), top.alpha()),

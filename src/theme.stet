@@ -32,11 +32,24 @@ pub fn Combination.swatch_ids(self) -> List<SwatchId> {
 }
 
 pub fn Combination.paint(self, color_of: fn(SwatchId) -> Color) -> Pixels {
+  spec base = color_of(@base)
+  spec below = @below_text.map(id => color_of(id))
+  spec above = @above_text.map(id => color_of(id))
+  claim blend.shows(result.text, base, below + [color_of(@text)] + above)
+  claim blend.shows(result.background, base, below + above)
+
   var background = color_of(@base)
-  for layer in @below_text { background = blend.over(color_of(layer), background) }
+  for at, layer in @below_text {
+    invariant blend.shows(background, base, below[..at])
+
+    background = blend.over(color_of(layer), background)
+  }
 
   var text = blend.over(color_of(@text), background)
-  for layer in @above_text {
+  for at, layer in @above_text {
+    invariant blend.shows(text, base, below + [color_of(@text)] + above[..at])
+    invariant blend.shows(background, base, below + above[..at])
+
     text = blend.over(color_of(layer), text)
     background = blend.over(color_of(layer), background)
   }
@@ -45,6 +58,13 @@ pub fn Combination.paint(self, color_of: fn(SwatchId) -> Color) -> Pixels {
 }
 
 pub fn Theme.pixels(self, combination: Combination) -> Pixels {
+  // **The pixels are the layers, blended in order.** Only the text's own layer sets the two apart.
+  spec base = @swatches[combination.base].color
+  spec below = combination.below_text.map(id => @swatches[id].color)
+  spec above = combination.above_text.map(id => @swatches[id].color)
+  claim blend.shows(result.text, base, below + [@swatches[combination.text].color] + above)
+  claim blend.shows(result.background, base, below + above)
+
   combination.paint(id => @swatches[id].color)
 }
 
