@@ -10,7 +10,8 @@
   The user can choose another distance.
 - **May a repair change opacity?** No. So text that is too faint in any color stays failing.
 - **What if not everything can be fixed?** The repair fixes what it can and lists the rest. If two
-  fixes rule each other out, the one that comes first in the file wins.
+  fixes rule each other out, the one that comes first in the file wins. But one that the search gives
+  up on loses its place, and is tried once more after the rest.
 - **May a fix lower a ratio that fails anyway?** No, since that spoils a pairing too. So a gray that
   fails on both a locked light and a locked dark background is left as it is.
 

@@ -19,8 +19,14 @@ pub fn propose(
   claim result.repair.before == theme and result.repair.curve == curve
   claim result.repair.max_distance == max_distance
 
-  var solver = Solver(theme, max_distance, curve, effort), gave_up_on = List<CombinationId>()
+  var solver = Solver(theme, max_distance, curve, effort), to_retry = List<CombinationId>()
   for id in 0..theme.combinations.size {
+    if solver.fix(id) is :gave_up { to_retry.push(id) }
+  }
+
+  // A search that gave up often succeeds from where the later fixes have left the palette.
+  var gave_up_on = List<CombinationId>()
+  for id in to_retry {
     if solver.fix(id) is :gave_up { gave_up_on.push(id) }
   }
 

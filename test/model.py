@@ -1,0 +1,188 @@
+# Makes large themes, and judges what the built program prints and saves for them. It works in floats,
+# and shares nothing with the program.
+import itertools
+import json
+import math
+import os
+import random
+import subprocess
+
+COLOR_COUNT, COMBINATION_COUNT = 200, 2000
+
+
+def over(top, bottom):
+    return [round((top[i] * top[3] + bottom[i] * (255 - top[3])) / 255) for i in range(3)]
+
+
+def light(value):
+    return value / 12.92 if value <= 0.04045 else ((value + 0.055) / 1.055) ** 2.4
+
+
+def luminance(pixel):
+    red, green, blue = (light(value / 255) for value in pixel)
+    return 0.2126 * red + 0.7152 * green + 0.0722 * blue
+
+
+def paint(layers, colors):
+    pixel = colors[layers[0]]
+    for name in layers:
+        pixel = over(colors[name], pixel)
+    return pixel
+
+
+def pixels(state, colors):
+    below, above = state["background"], state.get("overlay", [])
+    return paint(below + [state["text"]] + above, colors), paint(below + above, colors)
+
+
+def ratio(state, colors):
+    darker, lighter = sorted(map(luminance, pixels(state, colors)))
+    return (lighter + 0.05) / (darker + 0.05)
+
+
+def passes(state, colors):
+    return ratio(state, colors) >= state["ratio"]
+
+
+def rounded_ratio(state, colors):
+    return math.floor(1000 * ratio(state, colors)) / 1000
+
+
+def oklab(color):
+    red, green, blue = (light(value / 255) for value in color[:3])
+    long = (0.4122214708 * red + 0.5363325363 * green + 0.0514459929 * blue) ** (1 / 3)
+    medium = (0.2119034982 * red + 0.6806995451 * green + 0.1073969566 * blue) ** (1 / 3)
+    short = (0.0883024619 * red + 0.2817188376 * green + 0.6299787005 * blue) ** (1 / 3)
+    return (
+        0.2104542553 * long + 0.7936177850 * medium - 0.0040720468 * short,
+        1.9779984951 * long - 2.4285922050 * medium + 0.4505937099 * short,
+        0.0259040371 * long + 0.7827717662 * medium - 0.8086757660 * short,
+    )
+
+
+def distance(one, other):
+    return math.ceil(10_000 * math.dist(oklab(one), oklab(other))) / 100
+
+
+def hex_color(channels):
+    return "#" + bytes(channels[:3] if channels[3:] == [255] else channels).hex()
+
+
+def run(*arguments):
+    """Returns the exit code, the rows of each table without its heading, and the last line."""
+    command = [os.environ["PROGRAM"], *arguments]
+    process = subprocess.run(command, stdout=subprocess.PIPE, text=True, timeout=300)
+    *tables, verdict = process.stdout.strip().split("\n\n")
+    rows = [[line.split() for line in table.splitlines()[1:]] for table in tables]
+    return process.returncode, rows, verdict
+
+
+def expect_rows(rows, expected):
+    for row, expected_row in itertools.zip_longest(rows, expected):
+        assert row == expected_row, f"expected {expected_row}, but got {row}"
+
+
+def random_color(rng, alpha):
+    gray = rng.randint(20, 235)
+    return [gray + rng.randint(-20, 20) for _ in range(3)] + [alpha]
+
+
+def disturbed_theme(is_layered, group_count):
+    """Returns the colors, locks and states of a theme that passed until its colors were disturbed.
+
+    A layered theme has overlays and translucent text too. Each state uses one group's colors.
+    """
+    rng = random.Random(1)
+    solids = {f"solid{i}": random_color(rng, 255) for i in range(COLOR_COUNT * 3 // 4)}
+    tints = {f"tint{i}": random_color(rng, rng.randint(5, 200)) for i in range(COLOR_COUNT // 4)}
+    colors = solids | tints
+    locked = list(colors)[::10]
+
+    states = {}
+    for i in range(COMBINATION_COUNT):
+        group = slice(i % group_count, None, group_count)
+        group_solids, group_tints = list(solids)[group], list(tints)[group]
+        text, base = rng.sample(group_solids, 2)
+        state = {"background": [base] + rng.sample(group_tints, rng.randint(0, 2)), "text": text}
+        if is_layered and i % 4 == 0:
+            state["text"] = rng.choice(group_tints)
+        if is_layered and i % 3 == 0:
+            state["overlay"] = rng.sample(group_tints, rng.randint(1, 2))
+
+        # It passes with 3% to spare.
+        states[f"state{i}"] = state | {"ratio": max(1, int(97 * ratio(state, colors)) / 100)}
+
+    for name, color in colors.items():
+        if name not in locked:
+            color[:3] = over([rng.choice([0, 255])] * 3 + [rng.randint(0, 25)], color)
+    return colors, locked, states
+
+
+def failing(states, colors):
+    return [name for name, state in states.items() if not passes(state, colors)]
+
+
+def judge_check(colors, states):
+    code, [rows], verdict = run("check", "theme.json", "--all")
+    failure_count = len(failing(states, colors))
+    assert failure_count > 500 and code == 1
+    assert verdict == f"Failing combinations: {failure_count} of {len(states)}", verdict
+    expect_rows(rows, [
+        ["pass" if passes(state, colors) else "FAIL", "all", name]
+        + [hex_color(pixel) for pixel in pixels(state, colors)]
+        + [f"{rounded_ratio(state, colors):.3f}", f"{state['ratio']:.3f}"]
+        for name, state in states.items()
+    ])
+
+
+def repair_rows(states, colors, repaired):
+    for name, state in states.items():
+        before, after = rounded_ratio(state, colors), rounded_ratio(state, repaired)
+        cells = ["all", name, f"{before:.3f}", f"{after:.3f}", f"{state['ratio']:.3f}"]
+        if not passes(state, repaired):
+            yield ["FAIL"] + cells
+        elif before != after:
+            yield ["pass" if passes(state, colors) else "fixed"] + cells
+
+
+def judge_repair(colors, locked, states):
+    code, tables, verdict = run("repair", "theme.json", "--out", "new.json")
+    with open("new.json") as file:
+        saved = json.load(file)
+    repaired = {
+        name: list(bytes.fromhex(text[1:] + "ff"))[:4] for name, text in saved["colors"].items()
+    }
+
+    assert saved["locked"] == locked and saved["controls"] == {"all": states}
+    assert all(repaired[name] == colors[name] for name in locked)
+    assert all(repaired[name][3] == colors[name][3] for name in colors)
+    assert all(distance(colors[name], repaired[name]) <= 25 for name in colors)
+    for state in states.values():
+        assert rounded_ratio(state, repaired) >= min(rounded_ratio(state, colors), state["ratio"])
+
+    # The report has to describe the colors that were saved.
+    unfixed = failing(states, repaired)
+    assert code == (1 if unfixed else 0)
+    assert verdict == (
+        f"Failing combinations: {len(unfixed)} of {len(states)} after the repair, "
+        f"{len(failing(states, colors))} before"
+    ), verdict
+    expect_rows(tables[0], [
+        [name, hex_color(old), hex_color(repaired[name]), f"{distance(old, repaired[name]):.2f}"]
+        for name, old in colors.items()
+        if repaired[name] != old
+    ])
+    expect_rows(tables[1], repair_rows(states, colors, repaired))
+    reasons = {row[1]: " ".join(row[2:]) for table in tables[2:] for row in table}
+    assert list(reasons) == unfixed
+    return reasons
+
+
+def judge(colors, locked, states):
+    """Judges both commands, and returns the reason given for each state that's left failing."""
+    written = {name: "#" + bytes(color).hex() for name, color in colors.items()}
+    with open("theme.json", "w") as file:
+        json.dump({"colors": written, "locked": locked, "controls": {"all": states}}, file)
+
+    judge_check(colors, states)
+    return judge_repair(colors, locked, states)
