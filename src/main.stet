@@ -5,10 +5,15 @@ import io
 import system
 import ./contrast { Curve }
 import ./distance { Distance }
+import ./repair { Repair }
 import ./report
 import ./search
 import ./theme { Theme }
 import ./theme_file
+
+// Nothing but save_repair can change a file, and only run_repair calls it.
+claim never uses files except [files.read, save_repair]
+claim never uses save_repair except [run_repair]
 
 // Checks the contrast of a theme's text through its translucent layers.
 type Command =
@@ -38,9 +43,19 @@ fn read_theme(file: cli.File) -> Theme {
   theme_file.decode(source) catch e { fail Failure.bad_input("{file}: {e.message}") }
 }
 
-fn save_theme(theme: Theme, out: cli.File, original: cli.File) {
+fn save_repair(repair: Repair, out: cli.File, original: cli.File) {
   // **The supplied theme is never overwritten.**
-  claim before io.save_or_print(_, _) { io.is_same_file returned false }
+  claim never uses files except [files.read, io.save_or_print]
+  claim before io.save_or_print(target, _) {
+    any io.is_same_file(one, other) returned is_same {
+      not is_same
+        and target is some(path)
+        and identical(one, path)
+        and identical(other, original.path())
+    }
+  }
+
+  claim before theme_file.encode(saved) { saved == repair.after }
 
   is_original = io.is_same_file(out.path(), original.path()) catch e {
     fail Failure.write_failed(e.unquoted())
@@ -48,7 +63,7 @@ fn save_theme(theme: Theme, out: cli.File, original: cli.File) {
 
   if is_original { fail Failure.bad_input("--out can't be the theme itself") }
 
-  io.save_or_print(out.path(), add => add(theme_file.encode(theme))) catch e {
+  io.save_or_print(out.path(), add => add(theme_file.encode(repair.after))) catch e {
     fail Failure.write_failed(e.unquoted())
   }
 }
@@ -66,17 +81,39 @@ fn exit_code(theme: Theme, curve: Curve) -> u8 {
 }
 
 fn run_check(file: cli.File, options: CheckOptions) -> u8 {
+  claim never uses files except [files.read]
+
   theme = read_theme(file)
   curve = Curve()
   print(report.of_check(theme, curve, options.all))
   exit_code(theme, curve)
 }
 
+spec fn is_repair_of(repair: Repair, file: cli.File, options: RepairOptions) -> Bool {
+  repair.max_distance == options.max_distance
+    and any read_theme(source) returned theme { identical(source, file) and theme == repair.before }
+}
+
 fn run_repair(file: cli.File, options: RepairOptions) -> u8 {
+  // What's saved and printed is a repair of the user's theme, within the user's distance.
+  claim before save_repair(repair, out, original) {
+    identical(original, file)
+      and options.out is some(asked)
+      and identical(out, asked)
+      and is_repair_of(repair, file, options)
+  }
+
+  claim before report.of_repair(proposal) { is_repair_of(proposal.repair, file, options) }
+
+  // The report is of the repair that was saved.
+  claim before report.of_repair(proposal) {
+    every save_repair(saved, _, _) returned _ { saved.after == proposal.repair.after }
+  }
+
   theme = read_theme(file)
   curve = Curve()
   proposal = search.propose(theme, options.max_distance, curve)
-  if options.out is some(out) { save_theme(proposal.repair.after, out, original: file) }
+  if options.out is some(out) { save_repair(proposal.repair, out, original: file) }
   print(report.of_repair(proposal))
   exit_code(proposal.repair.after, curve)
 }

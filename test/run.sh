@@ -33,4 +33,9 @@ expect_exit 0 "$PROGRAM" check repaired.json
 
 ln -s theme.json link.json
 expect_exit 2 "$PROGRAM" repair theme.json --out link.json
-expect_text theme.json '#767676'
+ln theme.json hard-link.json
+expect_exit 2 "$PROGRAM" repair theme.json --out hard-link.json
+expect_exit 2 "$PROGRAM" repair link.json --out theme.json
+expect_exit 2 "$PROGRAM" repair /dev/stdin --out theme.json < theme.json
+expect_text err "can't be the theme itself"
+cmp theme.json "$(dirname "$0")/../examples/desktop.json"
