@@ -23,35 +23,113 @@ pub fn decode(source: [u8]) -> Theme {
     fail if e.path.is_empty() { InvalidTheme { message: "{e}" } } else { invalid(e.path, e.reason) }
   }
 
-  var theme = Theme { swatches: [], combinations: [] }, ids = Map<Text, SwatchId>()
-  for name, color in file.colors {
-    ids[name] = theme.swatches.size
-    theme.swatches.push(Swatch { name, color, is_locked: false })
-  }
+  file.theme()
+}
 
-  for name in file.locked {
-    theme.swatches[find_id(ids, name, "locked")].is_locked = true
-  }
+// The combination has the layers that the layering names, in their order, and its ratio.
+spec fn Layering.describes(self, combination: Combination, swatches: [Swatch]) -> Bool {
+  are_named(swatches, [combination.base] + combination.below_text, @background)
+    and is_named(swatches, combination.text, @text)
+    and are_named(swatches, combination.above_text, @overlay else [])
+    and combination.required == @ratio
+}
 
-  for control, states in file.controls {
-    for state, layering in states {
-      place = "controls.{control}.{state}"
-      combination = Combination {
-        control,
-        state,
-        base: find_id(ids, layering.background[0], place),
-        below_text: layering.background[1..].map(name => find_id(ids, name, place)),
-        text: find_id(ids, layering.text, place),
-        above_text: (layering.overlay else []).map(name => find_id(ids, name, place)),
-        required: layering.ratio,
+spec fn has_states(
+  combinations: [Combination],
+  control: Str,
+  states: States,
+  swatches: [Swatch],
+) -> Bool {
+  every state, layering in states {
+    any combination in combinations {
+      combination.control == control
+        and combination.state == state
+        and layering.describes(combination, swatches)
+    }
+  }
+}
+
+spec fn is_named(swatches: [Swatch], id: SwatchId, name: Str) -> Bool {
+  id < swatches.size and swatches[id].name == name
+}
+
+spec fn are_named(swatches: [Swatch], ids: [SwatchId], names: [Text]) -> Bool {
+  ids.size == names.size and every at, id in ids { is_named(swatches, id, names[at]) }
+}
+
+fn ThemeFile.theme(self) -> Theme {
+  // **Each color is the file's, and is locked if the file locks it.**
+  claim if succeeds {
+    result.swatches.map(swatch => swatch.name) == @colors.keys()
+      and every swatch in result.swatches {
+        @colors.get(swatch.name) == swatch.color and swatch.is_locked == @locked.has(swatch.name)
       }
+  }
 
-      check_opaque(theme.swatches[combination.base], place)
-      theme.combinations.push(combination)
+  // **No state is left out.**
+  claim if succeeds {
+    every control, states in @controls {
+      has_states(result.combinations, control, states, result.swatches)
     }
   }
 
-  theme
+  locked = Set.of(@locked)
+  var swatches = List<Swatch>(), ids = Map<Text, SwatchId>()
+  for name, color in @colors {
+    ids[name] = swatches.size
+    swatches.push(Swatch { name, color, is_locked: locked.has(name) })
+  }
+
+  for name in @locked { _ = find_id(ids, name, "locked") }
+
+  var combinations = List<Combination>()
+  for control, states in @controls {
+    invariant every done, its_states in @controls {
+      if not _rest.has(done) { has_states(combinations, done, its_states, swatches) }
+    }
+
+    combinations.append(combinations_of(control, states, swatches, ids))
+  }
+
+  Theme { swatches, combinations }
+}
+
+fn combinations_of(
+  control: Str,
+  states: States,
+  swatches: [Swatch],
+  ids: Map<Text, SwatchId>,
+) -> List<Combination> {
+  proved require every name, id in ids { is_named(swatches, id, name) }
+  claim if succeeds { has_states(result, control, states, swatches) }
+
+  states.map((state, layering) => layering.combination(control, state, swatches, ids))
+}
+
+fn Layering.combination(
+  self,
+  control: Str,
+  state: Str,
+  swatches: [Swatch],
+  ids: Map<Text, SwatchId>,
+) -> Combination {
+  proved require every name, id in ids { is_named(swatches, id, name) }
+  claim if succeeds { result.control == control and result.state == state }
+  claim if succeeds { @describes(result, swatches) }
+
+  place = "controls.{control}.{state}"
+  combination = Combination {
+    control,
+    state,
+    base: find_id(ids, @background[0], place),
+    below_text: @background[1..].map(name => find_id(ids, name, place)),
+    text: find_id(ids, @text, place),
+    above_text: (@overlay else []).map(name => find_id(ids, name, place)),
+    required: @ratio,
+  }
+
+  check_opaque(swatches[combination.base], place)
+  combination
 }
 
 fn find_id(ids: Map<Text, SwatchId>, name: Str, place: Str) -> SwatchId {
@@ -69,7 +147,21 @@ fn invalid(place: Str, reason: Str) -> InvalidTheme {
   InvalidTheme { message: "{json.quote(place)}: {reason}" }
 }
 
-pub fn encode(theme: Theme) -> Text {
+pub fn encode(theme: Theme) -> Text { json.pretty(json.encode(file_of(theme))) + "\n" }
+
+fn file_of(theme: Theme) -> ThemeFile {
+  // **Each color is saved under its name, with its lock.** A theme that was read repeats no name.
+  spec are_names_distinct = every id, swatch in theme.swatches {
+    every earlier in 0..id { theme.swatches[earlier].name != swatch.name }
+  }
+
+  claim if are_names_distinct {
+    every swatch in theme.swatches {
+      result.colors.get(swatch.name) == swatch.color
+        and result.locked.has(swatch.name) == swatch.is_locked
+    }
+  }
+
   var controls = Map<Text, States>()
   for combination in theme.combinations {
     layering = layering_of(combination, theme.swatches)
@@ -80,13 +172,11 @@ pub fn encode(theme: Theme) -> Text {
     }
   }
 
-  file = ThemeFile {
+  ThemeFile {
     colors: Map.of(theme.swatches, swatch => (swatch.name, swatch.color)),
     locked: theme.swatches.filter(swatch => swatch.is_locked).map(swatch => swatch.name),
     controls,
   }
-
-  json.pretty(json.encode(file)) + "\n"
 }
 
 fn layering_of(combination: Combination, swatches: [Swatch]) -> Layering {
