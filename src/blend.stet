@@ -60,3 +60,27 @@ pub fn over(top: Color, bottom: Color) -> Color {
     mix(top.blue(), bottom.blue(), top.alpha()),
   )
 }
+
+spec fn is_no_darker(color: Color, than: Color) -> Bool {
+  color.alpha() == than.alpha()
+    and every channel: Channel { channel.value_in(color) >= channel.value_in(than) }
+}
+
+// **Lightening layers never darkens their pixel.** The search rules out shades on the strength of
+// this, so a way of blending that broke it would have fixes reported as impossible.
+pub proof fn lighter_layers_never_darken(
+  base: Color,
+  layers: [Color],
+  lighter_base: Color,
+  lighter_layers: [Color],
+  channel: Channel,
+) {
+  require is_no_darker(lighter_base, base) and lighter_layers.size == layers.size
+  require every at, layer in layers { is_no_darker(lighter_layers[at], layer) }
+  claim stacked(lighter_base, lighter_layers, channel) >= stacked(base, layers, channel)
+
+  if layers.is_empty() { return }
+
+  top = layers.size - 1
+  lighter_layers_never_darken(base, layers[..top], lighter_base, lighter_layers[..top], channel)
+}

@@ -42,6 +42,19 @@ test "the darkest channel values are exact" {
   }
 }
 
+test "a higher channel value is always lighter, as the search needs" {
+  curve = Curve()
+  for value in 1..=255 {
+    expect curve.high[value - 1] < curve.low[value] <= curve.high[value]
+  }
+}
+
+// Wider bounds would still be true, but would fail ratios that are just above their thresholds.
+test "the bounds on a channel value's light are at most two units apart" {
+  curve = Curve()
+  for value in 0..=255 { expect curve.high[value] - curve.low[value] <= 2 }
+}
+
 fn float_luminance(pixel: Rgb) -> F64 {
   light =
     [pixel.red, pixel.green, pixel.blue].map(value => { colors.srgb_to_linear(F64(value) / 255.0) })
