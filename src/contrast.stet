@@ -57,6 +57,11 @@ pub fn Curve.brightness(self, pixel: Color) -> Brightness {
 
 spec fn Brightness.allows(self, exact: Int) -> Bool { @low <= exact <= @high }
 
+// This is at least `ratio` times as bright as `other`, wherever they lie within their bounds.
+pub spec fn Brightness.outshines(self, other: Brightness, ratio: Ratio) -> Bool {
+  1000 * @low >= ratio.units * other.high
+}
+
 // Returns how many times brighter than `other` this is sure to be, or 1 if it may be no brighter.
 pub fn Brightness.times_brighter(self, other: Brightness) -> Ratio {
   claim result == 1 or result.units * other.high <= 1000 * @low

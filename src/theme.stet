@@ -79,6 +79,14 @@ pub fn Theme.passes(self, combination: Combination, curve: Curve) -> Bool {
     curve.reaches(@pixels(combination).text, @pixels(combination).background, combination.required)
   }
 
+  // **So is a failure.** It passes whenever the bounds guarantee the ratio, whichever is lighter.
+  spec text = curve.brightness(@pixels(combination).text)
+  spec background = curve.brightness(@pixels(combination).background)
+  claim if text.outshines(background, combination.required)
+      or background.outshines(text, combination.required) {
+    result
+  }
+
   claim result == (@ratio(combination, curve) >= combination.required)
 
   @ratio(combination, curve) >= combination.required
