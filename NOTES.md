@@ -13,7 +13,8 @@
   fixes rule each other out, the one that comes first in the file wins. But one that the search gives
   up on loses its place, and is tried once more after the rest.
 - **May a fix lower a ratio that fails anyway?** No, since that spoils a pairing too. So a gray that
-  fails on both a locked light and a locked dark background is left as it is.
+  fails on both a locked light and a locked dark background is left as it is. Ratios are compared as
+  they're printed, to three places, so a fall from 3.9859 to 3.9851 doesn't count.
 
 ## Rules that must always hold
 1. A locked color never changes.

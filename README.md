@@ -52,27 +52,42 @@ for a bad theme or command line, and 3 if the output couldn't be written.
 
 ## How sure it is
 **Proved**
-- Mixing two channel values gives the nearest whole value.
-- A ratio is never rounded up, and a combination passes only if its two pixels reach the required
-  ratio. This takes as given the bounds on each channel value's light, which come from `pow`.
-- A repair counts a combination as fixed only if it failed, and passes with the new colors.
-- Saving a theme waits for a same-file check to answer no. That this compares `--out` with the
-  supplied theme is only tested.
+- Once its JSON is parsed, a theme has the file's colors and locks, and each of its states, with
+  that state's layers and ratio. Saving hands each color and lock to the JSON writer under its name.
+- A combination's two pixels are its layers blended from the bottom up, with and without the text,
+  and with each blend rounded to the nearest whole channel values.
+- A ratio is never rounded up. A combination passes only if its two pixels reach the required ratio,
+  and does pass if they're sure to. This takes as given the bounds on each pixel's brightness.
+- A repair counts a combination as fixed exactly when it failed, and passes with the new colors.
+- The repair that's passed on to be saved or reported is of the theme that was read, and was checked
+  against your `--max-distance`. Both get the same colors.
+- A file is only written by `repair`, after a check has said that it isn't the theme you supplied.
+  That this check sees through links is only tested, and it can't see one that's made after it.
 
 **Checked on every repair,** with the whole channel values that it proposes
 - No locked color changes, and no color's opacity does.
+- No color moves by more than `--max-distance`, as measured afresh from its old value to its new one.
 - No passing combination comes to fail, and no failing one gets a lower ratio, to three places.
 
-It's proved that no repair can skip this check. If the search broke one of these rules, the program
-would stop before it printed or saved anything.
+It's proved that no repair can skip this check, that the check accepts every palette that keeps
+these rules, and that the repaired theme has that palette's colors and no other change. If the search
+broke a rule, the program would stop before it printed or saved anything.
 
 **Only tested**
-- The bounds on light, for every channel value from 0 to 254 against exact arithmetic, and the
-  formulas for luminance and distance.
-- Painting the layers in order, reading and saving themes, the reports and the exit codes.
-- The search: that it keeps within `--max-distance`, and that on small themes it fixes whatever
-  trying every choice of shades would. Its changes are small, but may not be the smallest possible.
-  It limits its work on each failure, and says so if it gives up.
+- The bounds from `pow`, for every channel value against exact arithmetic, and the formulas for
+  brightness and distance.
+- The JSON text, the refusal of a bad theme, the saved controls, the reports' text and the exit
+  codes. A model in Python judges each printed and saved value, on themes of 2,000 combinations with
+  overlays and translucent text.
+- The search, and so its word that no shades fix a failure. On themes of three colors it fixes
+  whatever trying every mix would, and gives a lone failure the smallest change. That's tried with
+  three free colors at a distance of 1, two at 5, and one at 25 and 100. With several failures, its
+  changes may not be the smallest possible. It limits its work on each, and says so if it gives up.
+  One fact that it rests on is proved: lightening a layer never darkens a channel of a pixel.
+
+`stet prove` checks the proofs, and `stet test --scripts` runs the tests, apart from slow/tangled.py.
+The Python ones need python3.
 
 A light theme of 200 colors and 2,000 combinations is repaired in about a second, and one of 1,000
-and 20,000 in half a minute. Tight or contradictory requirements can take 20 times as long.
+and 20,000 in half a minute. With tight or contradictory requirements, the smaller size can take 20
+seconds, or a minute if it also has many overlays.
