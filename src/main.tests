@@ -1,4 +1,5 @@
 // These tests run the real main, with the real C library, on a simulated machine.
+import json
 import server/scenarios {
   CommandResult, check_all_or_nothing, read_file, run_command, start_command, write_file,
 }
@@ -127,6 +128,28 @@ test "the saved theme has the proposed colors, and passes" with scenarios {
       and theme_file.decode(saved) == theme_file.decode(repaired)
     expect run_command("check new.json")
       == CommandResult { stdout: "Failing combinations: 0 of 4\n" }
+  })
+}
+
+// Repairs the theme, and returns the text of each color in the saved file.
+fn saved_colors(source: Str) -> Map<Text, Text> {
+  write_file("theme.json", source)
+  expect run_command("repair theme.json --out new.json").exit_code == 0
+  saved = json.parse(read_file("new.json") else panic("nothing was saved"))
+  saved.at("colors").decode<Map<Text, Text>>()
+}
+
+test "saving doesn't round or clip a locked color" with scenarios {
+  button = each("rgba(0, 0, 0, 0.06)", "color(display-p3 0 1 0 / 20%)")
+  with_tool(() => {
+    expect saved_colors(desktop.replace("#0000000f", button))["button"] == button
+  })
+}
+
+test "saving doesn't round a repaired color's opacity" with scenarios {
+  with_tool(() => {
+    expect saved_colors(desktop.replace("#181c24f0", "rgba(24, 28, 36, 0.94)"))["menu"]
+      == "rgba(19, 22, 29, 0.94)"
   })
 }
 
