@@ -1,5 +1,7 @@
 // These tests run the real main, with the real C library, on a simulated machine.
+import colors
 import json
+import random
 import server/scenarios {
   CommandResult, check_all_or_nothing, read_file, run_command, start_command, write_file,
 }
@@ -132,9 +134,9 @@ test "the saved theme has the proposed colors, and passes" with scenarios {
 }
 
 // Repairs the theme, and returns the text of each color in the saved file.
-fn saved_colors(source: Str) -> Map<Text, Text> {
+fn saved_colors(source: Str, exit_code: Int = 0) -> Map<Text, Text> {
   write_file("theme.json", source)
-  expect run_command("repair theme.json --out new.json").exit_code == 0
+  expect run_command("repair theme.json --out new.json").exit_code == exit_code
   saved = json.parse(read_file("new.json") else panic("nothing was saved"))
   saved.at("colors").decode<Map<Text, Text>>()
 }
@@ -150,6 +152,72 @@ test "saving doesn't round a repaired color's opacity" with scenarios {
   with_tool(() => {
     expect saved_colors(desktop.replace("#181c24f0", "rgba(24, 28, 36, 0.94)"))["menu"]
       == "rgba(19, 22, 29, 0.94)"
+  })
+}
+
+// A color's CSS, and the part of that which gives its opacity, unless it's in hex or has none.
+data Spelling { css: Text, opacity: Text? = none }
+
+fn random_spelling(edit rng: random.Rng) -> Spelling {
+  (a, b, c) = (F64(rng.below(1000)) / 10.0, rng.below(100), rng.below(100))
+  words: List<Text> = [
+    "Gray",
+    "transparent",
+    "#{rng.below(0x10000).hex(4)}",
+    "#{rng.below(0x1000000).hex(6)}",
+  ]
+  if rng.below(4) == 0 { return Spelling { css: words[rng.below(words.size)] } }
+
+  starts: List<Text> = [
+    "rgba({a}, {b}, {c}",
+    "HSLA({a},{b}%,{c}%",
+    "rgb({a}% {b}% {c}%",
+    "hwb({a} {b}% {c}%",
+    "lab({a} {b} -{c}",
+    "oklch({a}% {b}% {c}",
+    "color(display-p3 {a}% {b}% {c}%",
+  ]
+
+  start = starts[rng.below(starts.size)]
+  if rng.below(4) == 0 { return Spelling { css: "{start})" } }
+
+  var opacities: List<Text> = ["0.{rng.below(1000)}", "{rng.below(101)}%", ".9995", "7e-1"]
+  if not start.contains(",") { opacities.push("none") }
+  opacity = opacities[rng.below(opacities.size)]
+  (separator, gap) = (if start.contains(",") { "," } else { "/" }, " ".repeat(rng.below(2)))
+  Spelling { css: "{start}{gap}{separator}{gap}{opacity}{gap})", opacity }
+}
+
+// Has each ink as text on white. Their names are their positions, and the first is locked.
+fn theme_of_inks(inks: [Spelling]) -> Text {
+  var palette = "", states = List<Text>()
+  for id, ink in inks {
+    palette.add("\"{id}\": \"{ink.css}\", ")
+    states.push(`"ID": {"background": ["paper"], "text": "ID", "ratio": 2}`.replace("ID", "{id}"))
+  }
+
+  `{"colors": {INKS "paper": "white"}, "locked": ["paper", "0"], "controls": {"label": {STATES}}}`
+    .replace("INKS", palette)
+    .replace("STATES", states.join(", "))
+}
+
+test "however colors are written, saving changes only the repaired channels" (seed: u64)
+    with scenarios {
+  var rng = random.new(seed)
+  inks = List.filled_by(8, _ => random_spelling(edit rng))
+  source = theme_of_inks(inks)
+  with_tool(() => {
+    repair = search.propose(theme_file.decode(source), 25, Curve()).repair
+    saved = saved_colors(source, exit_code: min(repair.after.failure_count(Curve()), 1))
+    for id, ink in inks {
+      (css, move) = (saved["{id}"], repair.moves[id])
+      expect colors.parse(css) == move.end
+      if move.end == move.start {
+        expect css == ink.css
+      } else if ink.opacity is some(opacity) {
+        expect css.ends_with(" {opacity})")
+      }
+    }
   })
 }
 
