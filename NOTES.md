@@ -17,7 +17,7 @@
   they're printed, to three places, so a fall from 3.9859 to 3.9851 doesn't count.
 
 ## Rules that must always hold
-1. A locked color never changes.
+1. A locked color never changes, and is saved as it was written.
 2. A repair never makes a passing combination fail, or a failing one worse.
 3. A ratio just below its threshold is never rounded up into a pass, or printed as if it were one.
 4. What a repair calls fixed does pass with the whole channel values that it prints and saves.
@@ -34,5 +34,8 @@
 - Among repairs, the search prefers the least total distance, counting 1 more for each changed color.
 - The same theme and options give the same repair on every run.
 - `--out` saves the theme even if some combinations still fail, and replaces any other file of that
-  name. It writes every color in hex.
+  name.
+- A color that isn't repaired is saved as it was written. A repaired one is saved in hex, unless a
+  color function gave it an opacity: then it's `rgb()` or `rgba()` with that same opacity. The reports
+  show every color in hex, as it was measured.
 - An unknown field or color name, a repeated name, and a theme or control with no states are refused.

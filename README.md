@@ -53,7 +53,9 @@ for a bad theme or command line, and 3 if the output couldn't be written.
 ## How sure it is
 **Proved**
 - Once its JSON is parsed, a theme has the file's colors and locks, and each of its states, with
-  that state's layers and ratio. Saving hands each color and lock to the JSON writer under its name.
+  that state's layers and ratio.
+- Saving hands the JSON writer the file's own locks and controls, and each color that the repair left
+  alone as it was written. That a changed color's text has the new value is checked on every save.
 - A combination's two pixels are its layers blended from the bottom up, with and without the text,
   and with each blend rounded to the nearest whole channel values.
 - A ratio is never rounded up. A combination passes only if its two pixels reach the required ratio,
@@ -76,9 +78,10 @@ broke a rule, the program would stop before it printed or saved anything.
 **Only tested**
 - The bounds from `pow`, for every channel value against exact arithmetic, and the formulas for
   brightness and distance.
-- The JSON text, the refusal of a bad theme, the saved controls, the reports' text and the exit
-  codes. A model in Python judges each printed and saved value, on themes of 2,000 combinations with
-  overlays and translucent text.
+- The JSON text, the refusal of a bad theme, the reports' text and the exit codes. A model in Python
+  judges each printed and saved value, on themes of 2,000 combinations with overlays and translucent
+  text.
+- That a changed color's opacity is saved as it was written, and not just to the nearest 255th.
 - The search, and so its word that no shades fix a failure. On themes of three colors it fixes
   whatever trying every mix would, and gives a lone failure the smallest change. That's tried with
   three free colors at a distance of 1, two at 5, and one at 25 and 100. With several failures, its

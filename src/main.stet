@@ -9,7 +9,7 @@ import ./repair { Repair }
 import ./report
 import ./search
 import ./theme { Theme }
-import ./theme_file
+import ./theme_file { Document }
 
 // Nothing but save_repair can change a file, and only run_repair calls it.
 claim never uses files except [files.read, save_repair]
@@ -38,12 +38,12 @@ RepairOptions is cli.Cli { max_distance as "--max-distance N" }
 // The ways that a run can fail. Each one holds the message for the user.
 type Failure = bad_input(Text) | write_failed(Text)
 
-fn read_theme(file: cli.File) -> Theme {
+fn read_theme(file: cli.File) -> Document {
   source = io.read(file.path()) catch e { fail Failure.bad_input(e.unquoted()) }
   theme_file.decode(source) catch e { fail Failure.bad_input("{file}: {e.message}") }
 }
 
-fn save_repair(repair: Repair, out: cli.File, original: cli.File) {
+fn save_repair(repair: Repair, document: Document, out: cli.File, original: cli.File) {
   // **The supplied theme is never overwritten.**
   claim never uses files except [files.read, io.save_or_print]
   claim before io.save_or_print(target, _) {
@@ -55,7 +55,9 @@ fn save_repair(repair: Repair, out: cli.File, original: cli.File) {
     }
   }
 
-  claim before theme_file.encode(saved) { saved == repair.after }
+  claim before theme_file.encode(supplied, swatches) {
+    supplied == document and swatches == repair.after.swatches
+  }
 
   is_original = io.is_same_file(out.path(), original.path()) catch e {
     fail Failure.write_failed(e.unquoted())
@@ -63,9 +65,8 @@ fn save_repair(repair: Repair, out: cli.File, original: cli.File) {
 
   if is_original { fail Failure.bad_input("--out can't be the theme itself") }
 
-  io.save_or_print(out.path(), add => add(theme_file.encode(repair.after))) catch e {
-    fail Failure.write_failed(e.unquoted())
-  }
+  text = theme_file.encode(document, repair.after.swatches)
+  io.save_or_print(out.path(), add => add(text)) catch e { fail Failure.write_failed(e.unquoted()) }
 }
 
 fn print(text: Str) {
@@ -83,21 +84,23 @@ fn exit_code(theme: Theme, curve: Curve) -> u8 {
 fn run_check(file: cli.File, options: CheckOptions) -> u8 {
   claim never uses files except [files.read]
 
-  theme = read_theme(file)
+  theme = read_theme(file).theme
   curve = Curve()
   print(report.of_check(theme, curve, options.all))
   exit_code(theme, curve)
 }
 
 spec fn is_repair_of(repair: Repair, file: cli.File, options: RepairOptions) -> Bool {
-  repair.max_distance == options.max_distance
-    and any read_theme(source) returned theme { identical(source, file) and theme == repair.before }
+  repair.max_distance == options.max_distance and any read_theme(source) returned document {
+    identical(source, file) and document.theme == repair.before
+  }
 }
 
 fn run_repair(file: cli.File, options: RepairOptions) -> u8 {
   // What's saved and printed is a repair of the user's theme, within the user's distance.
-  claim before save_repair(repair, out, original) {
+  claim before save_repair(repair, document, out, original) {
     identical(original, file)
+      and document.theme == repair.before
       and options.out is some(asked)
       and identical(out, asked)
       and is_repair_of(repair, file, options)
@@ -107,13 +110,13 @@ fn run_repair(file: cli.File, options: RepairOptions) -> u8 {
 
   // The report is of the repair that was saved.
   claim before report.of_repair(proposal) {
-    every save_repair(saved, _, _) returned _ { saved.after == proposal.repair.after }
+    every save_repair(saved, _, _, _) returned _ { saved.after == proposal.repair.after }
   }
 
-  theme = read_theme(file)
+  document = read_theme(file)
   curve = Curve()
-  proposal = search.propose(theme, options.max_distance, curve)
-  if options.out is some(out) { save_repair(proposal.repair, out, original: file) }
+  proposal = search.propose(document.theme, options.max_distance, curve)
+  if options.out is some(out) { save_repair(proposal.repair, document, out, original: file) }
   print(report.of_repair(proposal))
   exit_code(proposal.repair.after, curve)
 }

@@ -207,7 +207,7 @@ test "however colors are written, saving changes only the repaired channels" (se
   inks = List.filled_by(8, _ => random_spelling(edit rng))
   source = theme_of_inks(inks)
   with_tool(() => {
-    repair = search.propose(theme_file.decode(source), 25, Curve()).repair
+    repair = search.propose(theme_file.decode(source).theme, 25, Curve()).repair
     saved = saved_colors(source, exit_code: min(repair.after.failure_count(Curve()), 1))
     for id, ink in inks {
       (css, move) = (saved["{id}"], repair.moves[id])

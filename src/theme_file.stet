@@ -1,10 +1,10 @@
 // Reads and writes a theme's JSON file.
-import colors { Color }
 import json { Json }
 import ./contrast { Ratio }
+import ./css_color { CssColor }
 import ./theme { Combination, Swatch, SwatchId, Theme }
 
-data ThemeFile { colors: Map<Text, Color>, locked: List<Text> = [], controls: Controls }
+data ThemeFile { colors: Map<Text, CssColor>, locked: List<Text> = [], controls: Controls }
 
 // A theme with nothing to check would pass, so it's refused.
 type Controls = Map<Text, States> where it.size > 0, "needs at least one control"
@@ -17,13 +17,16 @@ ThemeFile is Json { is_saved = true }
 
 pub data InvalidTheme { message: Text }
 
-pub fn decode(source: [u8]) -> Theme {
+// A theme, and the file that it was read from.
+pub type Document { file: ThemeFile, pub readonly theme: Theme }
+
+pub fn decode(source: [u8]) -> Document {
   file = json.decode_strict<ThemeFile>(source) catch e {
     // The error's own text is meant for a log, and would hide the names in its path.
     fail if e.path.is_empty() { InvalidTheme { message: "{e}" } } else { invalid(e.path, e.reason) }
   }
 
-  file.theme()
+  Document { file, theme: file.theme() }
 }
 
 // The combination has the layers that the layering names, in their order, and its ratio.
@@ -62,7 +65,8 @@ fn ThemeFile.theme(self) -> Theme {
   claim if succeeds {
     result.swatches.map(swatch => swatch.name) == @colors.keys()
       and every swatch in result.swatches {
-        @colors.get(swatch.name) == swatch.color and swatch.is_locked == @locked.has(swatch.name)
+        @colors.get(swatch.name)?.color == swatch.color
+          and swatch.is_locked == @locked.has(swatch.name)
       }
   }
 
@@ -75,9 +79,9 @@ fn ThemeFile.theme(self) -> Theme {
 
   locked = Set.of(@locked)
   var swatches = List<Swatch>(), ids = Map<Text, SwatchId>()
-  for name, color in @colors {
+  for name, written in @colors {
     ids[name] = swatches.size
-    swatches.push(Swatch { name, color, is_locked: locked.has(name) })
+    swatches.push(Swatch { name, color: written.color, is_locked: locked.has(name) })
   }
 
   for name in @locked { _ = find_id(ids, name, "locked") }
@@ -147,44 +151,28 @@ fn invalid(place: Str, reason: Str) -> InvalidTheme {
   InvalidTheme { message: "{json.quote(place)}: {reason}" }
 }
 
-pub fn encode(theme: Theme) -> Text { json.pretty(json.encode(file_of(theme))) + "\n" }
+// Returns the document's file, with the colors of these swatches in place of its own.
+pub fn encode(document: Document, swatches: [Swatch]) -> Text {
+  claim before ThemeFile.recolored(file, palette) { file == document.file and palette == swatches }
 
-fn file_of(theme: Theme) -> ThemeFile {
-  // **Each color is saved under its name, with its lock.** A theme that was read repeats no name.
-  spec are_names_distinct = every id, swatch in theme.swatches {
-    every earlier in 0..id { theme.swatches[earlier].name != swatch.name }
-  }
-
-  claim if are_names_distinct {
-    every swatch in theme.swatches {
-      result.colors.get(swatch.name) == swatch.color
-        and result.locked.has(swatch.name) == swatch.is_locked
-    }
-  }
-
-  var controls = Map<Text, States>()
-  for combination in theme.combinations {
-    layering = layering_of(combination, theme.swatches)
-    if edit controls.get(combination.control) is some(states) {
-      states[combination.state] = layering
-    } else {
-      controls[combination.control] = Map.of_pairs([(combination.state, layering)])
-    }
-  }
-
-  ThemeFile {
-    colors: Map.of(theme.swatches, swatch => (swatch.name, swatch.color)),
-    locked: theme.swatches.filter(swatch => swatch.is_locked).map(swatch => swatch.name),
-    controls,
-  }
+  json.pretty(json.encode(document.file.recolored(swatches))) + "\n"
 }
 
-fn layering_of(combination: Combination, swatches: [Swatch]) -> Layering {
-  overlay = combination.above_text.map(id => swatches[id].name)
-  Layering {
-    background: ([combination.base] + combination.below_text).map(id => swatches[id].name),
-    text: swatches[combination.text].name,
-    overlay: if overlay.is_empty() { none } else { overlay },
-    ratio: combination.required,
+fn ThemeFile.recolored(self, swatches: [Swatch]) -> ThemeFile {
+  require swatches.map(swatch => swatch.name) == @colors.keys()
+  claim result.locked == @locked and result.controls == @controls
+
+  // **Each color is saved under its name, and as it was written if it hasn't changed.**
+  claim every swatch in swatches {
+    result.colors.get(swatch.name) is some(saved)
+      and saved.color == swatch.color
+      and if swatch.color == @colors[swatch.name].color { saved == @colors[swatch.name] }
   }
+
+  prove every id, swatch in swatches {
+    every earlier in 0..id { swatches[earlier].name != swatch.name }
+  }
+
+  colors = Map.of(swatches, swatch => (swatch.name, @colors[swatch.name].recolored(swatch.color)))
+  ThemeFile { ..self, colors }
 }

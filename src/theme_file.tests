@@ -11,7 +11,7 @@ const sample = `
   `
 
 test "a theme is read with its locks and layers" {
-  expect decode(sample) == Theme {
+  expect decode(sample).theme == Theme {
     swatches: [
       Swatch { name: "paper", color: color("#ffffff"), is_locked: true },
       Swatch { name: "ink", color: color("#777777"), is_locked: false },
@@ -32,21 +32,17 @@ test "a theme is read with its locks and layers" {
 }
 
 test "a theme reads back as it was written" (ink: Rgb, alpha: u8, name: Text, required: Ratio) {
-  var theme = decode(sample)
-  theme.swatches[1] = Swatch {
-    name: "ink{name}",
-    color: ink.color().with_alpha(alpha),
-    is_locked: false,
-  }
+  plain = `"plain": {"background": ["paper", "tint"], "text": "ink", "ratio": RATIO}, "hover"`
+  source = sample
+    .replace(`"hover"`, plain.replace("RATIO", "{required}"))
+    .replace("#777777", "#777777{alpha.hex(2)}")
+    .replace(`"ink"`, json.quote("ink{name}"))
+  document = decode(source)
+  var theme = copy document.theme
+  expect theme.swatches[1].name == "ink{name}" and theme.combinations[0].required == required
 
-  theme.combinations.push(Combination {
-    ..theme.combinations[0],
-    state: "plain",
-    above_text: [],
-    required,
-  })
-
-  expect decode(encode(theme)) == theme
+  theme.swatches[1].color = ink.color().with_alpha(alpha)
+  expect decode(encode(document, theme.swatches)).theme == theme
 }
 
 fn refusal(source: Str) -> Text {
