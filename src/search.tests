@@ -1,6 +1,7 @@
 import colors
 import random
 import ./distance
+import ./report
 import ./samples { free, locked, mixes_within, text_on }
 import ./contrast { Ratio, Thousandths }
 import ./theme { Combination, Swatch }
@@ -147,6 +148,68 @@ test "the search fixes whatever trying every palette would" (seed: u64) {
     expect best.any(variant => variant.theme == proposal.repair.after)
     expect proposal.gave_up_on.is_empty()
   }
+}
+
+fn is_fixed_or_explained(proposal: Proposal, combination: Combination, reason: Str) -> Bool {
+  proposal.repair.status(combination) is not :failing
+    or report.of_repair(proposal).contains("{combination.state}  {reason}\n")
+}
+
+fn expect_true_reasons(take theme: Theme, max_distance: Distance, little_effort: Effort) {
+  for id, edit combination in theme.combinations { combination.state = "state{id}" }
+
+  curve = Curve()
+  harmless = harmless_variants(theme, max_distance, curve)
+  proposal = propose(theme, max_distance, curve)
+
+  // A search that's cut short may give up, and then a later failure is fixed ahead of its turn.
+  hurried = propose(theme, max_distance, curve, little_effort)
+  for combination in theme.combinations {
+    reason: Text = if harmless.any(variant => variant.theme.passes(combination, curve)) {
+      "it can be fixed, but only in place of another fix"
+    } else {
+      "no shades within {max_distance} fix it and spoil nothing else"
+    }
+
+    expect is_fixed_or_explained(proposal, combination, reason)
+    expect is_fixed_or_explained(hurried, combination, reason)
+      or is_fixed_or_explained(hurried, combination, "the search gave up, so a fix may exist")
+  }
+}
+
+// Makes a theme whose light ink has to darken and whose dark ink has to lighten, though they must
+// stay apart. So one fix often rules out the other.
+fn rival_theme(seed: u64) -> Theme {
+  var rng = random.new(seed), theme = Theme { swatches: [], combinations: [] }
+  for darkest in [140, 60] {
+    channels = List.filled_by(3, _ => u8(darkest + rng.below(30)))
+    theme.swatches.push(free("{colors.rgb(channels[0], channels[1], channels[2])}"))
+  }
+
+  theme.swatches.extend([locked("white"), locked("black")])
+  curve = Curve()
+  for (text, base, least_percent) in [(0, 2, 100), (1, 3, 100), (0, 1, 75)] {
+    actual = theme.ratio(text_on(text, base, 1), curve)
+    required = Thousandths.units(actual.units * (least_percent + rng.below(25)) / 100)
+    theme.combinations.push(text_on(text, base, required))
+  }
+
+  rng.shuffle(edit theme.combinations)
+  theme
+}
+
+test "the reason that's given for each failure is what trying every palette shows" (seed: u64) {
+  little_effort = Effort { to_find: 1 + Int(seed % 30) }
+  expect_true_reasons(rival_theme(seed), 5, little_effort)
+  for reach in Reach.all {
+    expect_true_reasons(reach.theme(seed), reach.max_distance, little_effort)
+  }
+}
+
+test "of rival fixes, the search makes the ones that trying every palette would" (seed: u64) {
+  (theme, curve) = (rival_theme(seed), Curve())
+  repaired = propose(theme, 5, curve).repair.after
+  expect best_variants(theme, 5, curve).any(variant => variant.theme == repaired)
 }
 
 test "a lone failure gets the cheapest repair that there is" (seed: u64) {
