@@ -23,6 +23,7 @@
 4. What a repair calls fixed does pass with the whole channel values that it prints and saves.
 5. A repair changes only colors, never their opacity, and none by more than the allowed distance.
 6. The theme that I supplied is never overwritten.
+7. A repair never says that no shades fix a failure if some do and spoil nothing in my theme.
 
 ## Other rules
 - A color is read as four 8-bit sRGB channels, so an opacity of 0.5 is 128/255, and a CSS color

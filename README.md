@@ -28,6 +28,9 @@ light for a button, and darkening it alone would ruin a menu. So `repair` darken
 A repair only makes colors darker or lighter. `--max-distance N` says how far each may move, where
 black to white is 100, and is 25 by default. `--out FILE` saves the repaired theme.
 
+For each failure that's left, `repair` says that no shades fix it, that the search gave up, or that it
+can be fixed only in place of another fix. To choose that one, put it first in the file.
+
 The exit code is 0 if everything passes (for `repair`, with the new colors), 1 if something fails, 2
 for a bad theme or command line, and 3 if the output couldn't be written.
 
@@ -82,10 +85,10 @@ broke a rule, the program would stop before it printed or saved anything.
   judges each printed and saved value, on themes of 2,000 combinations with overlays and translucent
   text.
 - That a changed color's opacity is saved as it was written, and not just to the nearest 255th.
-- The search, and so its word that no shades fix a failure. On themes of three colors it fixes
-  whatever trying every mix would, and gives a lone failure the smallest change. That's tried with
-  three free colors at a distance of 1, two at 5, and one at 25 and 100. With several failures, its
-  changes may not be the smallest possible. It limits its work on each, and says so if it gives up.
+- The search, and so its reason for each failure that's left. On small themes, its fixes and reasons
+  are those that trying every mix gives, and a lone failure gets the smallest change. That's tried
+  with three free colors at a distance of 1, two at 5, and one at 25 and 100. With several failures,
+  its changes may not be the smallest. It limits its work on each, and says so if it gives up.
   One fact that it rests on is proved: lightening a layer never darkens a channel of a pixel.
 
 `stet prove` checks the proofs, and `stet test --scripts` runs the tests, apart from slow/tangled.py.

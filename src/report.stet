@@ -84,10 +84,10 @@ fn reasons_for_failures(proposal: Proposal) -> Text {
   for id, combination in theme.combinations {
     if theme.passes(combination, proposal.repair.curve) { continue }
 
-    reason: Text = if proposal.gave_up_on.has(id) {
-      "the search gave up, so a fix may exist"
-    } else {
-      "no shades within {proposal.repair.max_distance} fix it and spoil nothing else"
+    reason: Text = match proposal.reasons[id] {
+      :impossible => "no shades within {proposal.repair.max_distance} fix it and spoil nothing else"
+      :has_rivals => "it can be fixed, but only in place of another fix"
+      :gave_up => "the search gave up, so a fix may exist"
     }
 
     rows.push([combination.control, combination.state, reason])

@@ -2,12 +2,17 @@
 import ./contrast { Curve }
 import ./distance { Distance, Move }
 import ./repair { Repair }
-import ./solver { CombinationId, Effort, Solver }
+import ./solver { CombinationId, Effort, Outcome, Solver }
 import ./theme { Theme }
+
+pub type Reason =
+  | impossible  // No shades fix it, even if nothing else is fixed.
+  | has_rivals  // Some do, but they lose another of the repair's fixes.
+  | gave_up     // A fix may exist.
 
 pub data Proposal {
   repair: Repair,
-  gave_up_on: List<CombinationId>,  // These still fail, though a fix may exist.
+  reasons: Map<CombinationId, Reason>,  // For each combination that still fails.
 }
 
 pub fn propose(
@@ -25,9 +30,9 @@ pub fn propose(
   }
 
   // A search that gave up often succeeds from where the later fixes have left the palette.
-  var gave_up_on = List<CombinationId>()
+  var gave_up_on = Set<CombinationId>()
   for id in to_retry {
-    if solver.fix(id) is :gave_up { gave_up_on.push(id) }
+    if solver.fix(id) is :gave_up { gave_up_on.add(id) }
   }
 
   shrink_changes(edit solver, theme.swatches.size)
@@ -36,8 +41,30 @@ pub fn propose(
   moves = List.filled_by(shades.size, id => Move(theme.swatches[id].color, shades[id].color, curve))
   repair = Repair.checked(theme, moves, max_distance, curve)
     else panic("the solver keeps every lock, every floor and the distance")
-  gave_up_on.retain(id => not repair.after.passes(theme.combinations[id], curve))
-  Proposal { repair, gave_up_on }
+  Proposal { repair, reasons: reasons_for_failures(repair, gave_up_on, effort) }
+}
+
+// A fix that was ruled out had to keep the fixes before it, so this tries each one without them.
+fn reasons_for_failures(
+  repair: Repair,
+  gave_up_on: Set<CombinationId>,
+  effort: Effort,
+) -> Map<CombinationId, Reason> {
+  any_fix_will_do = Effort { ..effort, to_improve: 0 }
+  var solver = Solver(repair.before, repair.max_distance, repair.curve, any_fix_will_do)
+  var reasons = Map<CombinationId, Reason>()
+  for id, combination in repair.before.combinations {
+    if repair.status(combination) is not :failing { continue }
+
+    outcome: Outcome = if gave_up_on.has(id) { :gave_up } else { solver.rehearse_fix(id) }
+    reasons[id] = match outcome {
+      :impossible => :impossible
+      :solved => :has_rivals
+      :gave_up => :gave_up
+    }
+  }
+
+  reasons
 }
 
 // Each fix was chosen without knowing of the later ones, so together they may change more than they

@@ -146,7 +146,7 @@ test "the search fixes whatever trying every palette would" (seed: u64) {
     proposal = propose(theme, reach.max_distance, curve)
     best = best_variants(theme, reach.max_distance, curve)
     expect best.any(variant => variant.theme == proposal.repair.after)
-    expect proposal.gave_up_on.is_empty()
+    expect not proposal.reasons.values().has(:gave_up)
   }
 }
 

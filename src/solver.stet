@@ -77,6 +77,15 @@ pub fn Solver.fix(edit self, target: CombinationId) -> Outcome {
   outcome
 }
 
+// Returns what `fix` would, and leaves the solver as it was.
+pub fn Solver.rehearse_fix(edit self, target: CombinationId) -> Outcome {
+  (positions, floor) = (@positions, @floors[target])
+  outcome = @fix(target)
+  @positions = positions
+  @floors[target] = floor
+  outcome
+}
+
 // Returns the swatch, and the changed swatches that share a combination with it.
 pub fn Solver.group_around(self, center: SwatchId) -> List<SwatchId> {
   var group = Set.of([center])
