@@ -109,6 +109,7 @@ fn run_repair(file: cli.File, options: RepairOptions) -> u8 {
   claim before report.of_repair(proposal) { is_repair_of(proposal.repair, file, options) }
 
   // The report is of the repair that was saved.
+  claim before save_repair(_, _, _, _) { report.of_repair never called }
   claim before report.of_repair(proposal) {
     every save_repair(saved, _, _, _) returned _ { saved.after == proposal.repair.after }
   }

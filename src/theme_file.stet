@@ -153,7 +153,11 @@ fn invalid(place: Str, reason: Str) -> InvalidTheme {
 
 // Returns the document's file, with the colors of these swatches in place of its own.
 pub fn encode(document: Document, swatches: [Swatch]) -> Text {
-  claim before ThemeFile.recolored(file, palette) { file == document.file and palette == swatches }
+  claim before json.encode<ThemeFile>(saved) {
+    any ThemeFile.recolored(file, palette) returned recolored {
+      file == document.file and palette == swatches and saved == recolored
+    }
+  }
 
   json.pretty(json.encode(document.file.recolored(swatches))) + "\n"
 }
