@@ -4,6 +4,9 @@
 - **How are layers blended?** As an 8-bit sRGB compositor does it: bottom first, with each result
   rounded to the nearest whole channel value. The ratio is that of the two pixels that result. A
   desktop that blends in linear light, or rounds another way, shows other pixels.
+- **Should a combination pass only if its unrounded blend does too?** Today only its pixels count. So
+  `rgba(51, 51, 51, 0.81)` on white passes 7 with 7.004, though with no rounding of its opacity or
+  its blend, it has 6.922. Requiring both would be safer, but would fail some pixels that are fine.
 - **Which contrast ratio?** WCAG 2's, from 1 to 21.
 - **What is "nearby"?** A color mixed with any number of 255ths of black or of white, so that it
   keeps its hue and a gray stays gray, up to a distance of 25 in Oklab, where black to white is 100.
@@ -15,10 +18,13 @@
 - **May a fix lower a ratio that fails anyway?** No, since that spoils a pairing too. So a gray that
   fails on both a locked light and a locked dark background is left as it is. Ratios are compared as
   they're printed, to three places, so a fall from 3.9859 to 3.9851 doesn't count.
+- **Should a repair as a whole have a limit on its work?** Today only each failure has one, so a large
+  theme that can't be satisfied may take many minutes, and print nothing meanwhile. A limit on the
+  whole would end that sooner, and fix less.
 
 ## Rules that must always hold
 1. A locked color never changes, and is saved as it was written.
-2. A repair never makes a passing combination fail, or a failing one worse.
+2. A repair never makes a passing combination fail, or lowers a failing one's printed ratio.
 3. A ratio just below its threshold is never rounded up into a pass, or printed as if it were one.
 4. What a repair calls fixed does pass with the whole channel values that it prints and saves.
 5. A repair changes only colors, never their opacity, and none by more than the allowed distance.

@@ -63,6 +63,7 @@ for a bad theme or command line, and 3 if the output couldn't be written.
   and with each blend rounded to the nearest whole channel values.
 - A ratio is never rounded up. A combination passes only if its two pixels reach the required ratio,
   and does pass if they're sure to. This takes as given the bounds on each pixel's brightness.
+  The pixels themselves are rounded, so a blend worked out without rounding may have a lower ratio.
 - A repair counts a combination as fixed exactly when it failed, and passes with the new colors.
 - The repair that's passed on to be saved or reported is of the theme that was read, and was checked
   against your `--max-distance`. Both get the same colors.
@@ -95,5 +96,6 @@ broke a rule, the program would stop before it printed or saved anything.
 The Python ones need python3.
 
 A light theme of 200 colors and 2,000 combinations is repaired in about a second, and one of 1,000
-and 20,000 in half a minute. With tight or contradictory requirements, the smaller size can take 20
-seconds, or a minute if it also has many overlays.
+and 20,000 in half a minute. The smaller size takes a minute if many overlays tie its colors
+together. If most of its requirements can't be met, it can take three minutes, or ten with those
+overlays, and the search gives up on many of them.
