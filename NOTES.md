@@ -50,3 +50,4 @@ None. The owner has settled the earlier ones, and their answers are under "Other
 - An unknown field or color name, a repeated name, and a theme or control with no states are refused.
 - Both commands refuse a ladder with fewer than two colors, an unknown or repeated color, or a bad
   gap. They also refuse one that the supplied colors break, and name the first two that do.
+- A number is judged by its value, so 5.100 has one decimal place. A ratio or a gap may be in quotes.

@@ -14,28 +14,31 @@ pub CssColor is FromText {
   fn read(css: Str) -> CssColor? { CssColor { css, color: try colors.parse(css) } }
 }
 
-// Returns CSS for the new channels, with the opacity as it was written.
+// Returns CSS for the new channels. An opacity that hasn't moved stays as it was written.
 pub fn CssColor.recolored(self, color: Color) -> CssColor {
-  require color.alpha() == @color.alpha()
   claim result.color == color
   claim if color == @color { result == self }
 
   if color == @color { return self }
 
-  css = css_with_opacity_of(@css, color)
-  if colors.parse(css) != color { panic("an opacity means the same in every color function") }
+  css = @css_for(color)
+  if colors.parse(css) != color { panic("a color reads back as it was written") }
   CssColor { css, color }
 }
 
 // A color function's opacity follows a slash, or in the older syntax, its third comma.
-fn css_with_opacity_of(original: Str, color: Color) -> Text {
+fn CssColor.css_for(self, color: Color) -> Text {
   (red, green, blue) = (color.red(), color.green(), color.blue())
-  unclosed = original.trim_suffix(")")
+  moved: Text? = if color.alpha() == @color.alpha() { none } else { opacity_text(color) }
+  unclosed = @css.trim_suffix(")")
   if unclosed.split('/').get(1) is some(opacity) {
-    "rgb({red} {green} {blue} / {opacity.trim()})"
+    "rgb({red} {green} {blue} / {moved else opacity.trim()})"
   } else if unclosed.split(',').get(3) is some(opacity) {
-    "rgba({red}, {green}, {blue}, {opacity.trim()})"
+    "rgba({red}, {green}, {blue}, {moved else opacity.trim()})"
   } else {
     "{color}"
   }
 }
+
+// Three places are enough to tell each 255th from the next.
+fn opacity_text(color: Color) -> Text { (F64(color.alpha()) / 255.0).to_fixed(3) }

@@ -13,7 +13,7 @@ pub type Repair {
   pub readonly curve: Curve,
 }
   // Nothing changes but colors, and those keep their opacity.
-  claim @after.combinations == @before.combinations
+  claim @after.combinations == @before.combinations and @after.rungs == @before.rungs
   claim @after.swatches.size == @before.swatches.size
   claim every id, swatch in @before.swatches {
     @after.swatches[id].name == swatch.name
@@ -58,7 +58,7 @@ fn recolored(theme: Theme, moves: [Move]) -> Theme {
   require moves.size == theme.swatches.size
 
   swatches = List.filled_by(moves.size, id => Swatch { ..theme.swatches[id], color: moves[id].end })
-  Theme { swatches, combinations: theme.combinations }
+  Theme { ..theme, swatches }
 }
 
 // Makes one move for each swatch, or returns none if that would break a rule.

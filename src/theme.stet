@@ -2,6 +2,7 @@
 import colors { Color }
 import ./blend
 import ./contrast { Curve, Ratio }
+import ./opacity { Points }
 
 pub data Swatch { name: Text, color: Color, is_locked: Bool }
 
@@ -19,10 +20,25 @@ pub data Combination {
   required: Ratio,
 }
 
-pub data Theme { swatches: List<Swatch>, combinations: List<Combination> }
+// Two colors that are next to each other in a ladder.
+pub data Rung { fainter: SwatchId, stronger: SwatchId, gap: Points }
+
+pub data Theme { swatches: List<Swatch>, combinations: List<Combination>, rungs: List<Rung> = [] }
 
 // What the screen shows inside a letter, and beside it.
 pub data Pixels { text: Color, background: Color }
+
+// The stronger color is at least `gap` points more opaque than the fainter, with no rounding.
+pub spec fn are_apart(fainter: Color, stronger: Color, gap: Points) -> Bool {
+  10_000 * (Int(stronger.alpha()) - fainter.alpha()) >= 255 * gap.units
+}
+
+pub fn Rung.holds(self, swatches: [Swatch]) -> Bool {
+  claim result == are_apart(swatches[@fainter].color, swatches[@stronger].color, @gap)
+
+  steps = Int(swatches[@stronger].color.alpha()) - swatches[@fainter].color.alpha()
+  steps >= opacity.steps_to_cover(@gap)
+}
 
 pub fn Combination.swatch_ids(self) -> List<SwatchId> {
   var ids = Set.of([@text, @base])

@@ -2,9 +2,19 @@
 import json { Json }
 import ./contrast { Ratio }
 import ./css_color { CssColor }
-import ./theme { Combination, Swatch, SwatchId, Theme }
+import ./opacity { Points }
+import ./theme { Combination, Rung, Swatch, SwatchId, Theme }
 
-data ThemeFile { colors: Map<Text, CssColor>, locked: List<Text> = [], controls: Controls }
+data ThemeFile {
+  colors: Map<Text, CssColor>,
+  locked: List<Text> = [],
+  ladders: List<Ladder>?,
+  controls: Controls,
+}
+
+// Its colors go from the faintest to the most opaque.
+data Ladder { colors: LadderColors, gap: Points }
+type LadderColors = List<Text> where it.size >= 2, "needs at least two colors"
 
 // A theme with nothing to check would pass, so it's refused.
 type Controls = Map<Text, States> where it.size > 0, "needs at least one control"
@@ -77,6 +87,11 @@ fn ThemeFile.theme(self) -> Theme {
     }
   }
 
+  // **Nor is any part of a ladder.**
+  claim if succeeds {
+    every ladder in (@ladders else []) { ladder.is_among(result.rungs, result.swatches) }
+  }
+
   locked = Set.of(@locked)
   var swatches = List<Swatch>(), ids = Map<Text, SwatchId>()
   for name, written in @colors {
@@ -95,7 +110,59 @@ fn ThemeFile.theme(self) -> Theme {
     combinations.append(combinations_of(control, states, swatches, ids))
   }
 
-  Theme { swatches, combinations }
+  Theme { swatches, combinations, rungs: rungs_of(@ladders else [], swatches, ids) }
+}
+
+// Each of the ladder's colors has a rung from the one before it, with the ladder's gap.
+spec fn Ladder.is_among(self, rungs: [Rung], swatches: [Swatch]) -> Bool {
+  every at in 1..@colors.size {
+    any rung in rungs {
+      is_named(swatches, rung.fainter, @colors[at - 1])
+        and is_named(swatches, rung.stronger, @colors[at])
+        and rung.gap == @gap
+    }
+  }
+}
+
+fn rungs_of(ladders: [Ladder], swatches: [Swatch], ids: Map<Text, SwatchId>) -> List<Rung> {
+  proved require every name, id in ids { is_named(swatches, id, name) }
+  claim if succeeds {
+    every ladder in ladders { ladder.is_among(result, swatches) }
+  }
+
+  var rungs = List<Rung>()
+  for at, ladder in ladders { rungs.append(ladder.rungs("ladders[{at}]", swatches, ids)) }
+  rungs
+}
+
+fn Ladder.rungs(self, place: Str, swatches: [Swatch], ids: Map<Text, SwatchId>) -> List<Rung> {
+  proved require every name, id in ids { is_named(swatches, id, name) }
+  claim if succeeds { @is_among(result, swatches) }
+
+  members = @colors.map(name => find_id(ids, name, place))
+  check_distinct(@colors, place)
+  rungs = List.filled_by(members.size - 1, at => {
+    Rung { fainter: members[at], stronger: members[at + 1], gap: @gap }
+  })
+
+  for rung in rungs { check_holds(rung, swatches, place) }
+  rungs
+}
+
+fn check_distinct(names: [Text], place: Str) {
+  var seen = Set<Text>()
+  for name in names {
+    if seen.has(name) { fail invalid(place, "{json.quote(name)} appears twice") }
+    seen.add(name)
+  }
+}
+
+fn check_holds(rung: Rung, swatches: [Swatch], place: Str) {
+  if rung.holds(swatches) { return }
+
+  fainter = json.quote(swatches[rung.fainter].name)
+  stronger = json.quote(swatches[rung.stronger].name)
+  fail invalid(place, "{stronger} must be at least {rung.gap} points more opaque than {fainter}")
 }
 
 fn combinations_of(
@@ -164,7 +231,7 @@ pub fn encode(document: Document, swatches: [Swatch]) -> Text {
 
 fn ThemeFile.recolored(self, swatches: [Swatch]) -> ThemeFile {
   require swatches.map(swatch => swatch.name) == @colors.keys()
-  claim result.locked == @locked and result.controls == @controls
+  claim result.locked == @locked and result.ladders == @ladders and result.controls == @controls
 
   // **Each color is saved under its name, and as it was written if it hasn't changed.**
   claim every swatch in swatches {

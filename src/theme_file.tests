@@ -81,8 +81,65 @@ test "a theme with nothing to check is refused" {
     == `"controls.menu": needs at least one state`
 }
 
+// In the sample, tint's opacity is exactly 20 points, and the other two are opaque.
+fn with_ladders(ladders: Str) -> Text {
+  sample.replace(`"controls"`, "\"ladders\": [{ladders}], \"controls\"")
+}
+
+const two_ladders = `
+  {"colors": ["tint", "ink", "paper"], "gap": 0}, {"colors": ["tint", "paper"], "gap": 80}
+  `
+
+test "each ladder is read as its pairs of neighbors" {
+  expect decode(with_ladders(two_ladders)).theme.rungs == [
+    Rung { fainter: 2, stronger: 1, gap: 0 },
+    Rung { fainter: 1, stronger: 0, gap: 0 },
+    Rung { fainter: 2, stronger: 0, gap: 80 },
+  ]
+}
+
+test "saving keeps the ladders, and adds none" {
+  source: Text = each(Text(sample), with_ladders(""), with_ladders(two_ladders))
+  document = decode(source)
+  saved = encode(document, document.theme.swatches)
+  expect decode(saved) == document and saved.contains("ladders") == source.contains("ladders")
+}
+
+fn ladder_refusal(ladders: Str) -> Text { refusal(with_ladders(ladders)) }
+
+test "a malformed ladder is refused" {
+  expect ladder_refusal(each(`{"colors": [], "gap": 0}`, `{"colors": ["ink"], "gap": 0}`))
+    == `"ladders[0].colors": needs at least two colors`
+  expect ladder_refusal(`{"colors": ["tint", "pen"], "gap": 0}`)
+    == `"ladders[0]": there's no color named "pen"`
+  expect ladder_refusal(`{"colors": ["ink", "paper", "ink"], "gap": 0}`)
+    == `"ladders[0]": "ink" appears twice`
+  expect ladder_refusal(`{"colors": ["tint", "ink"], "gap": 0, "name": "text"}`)
+    .starts_with(`"ladders[0].name": `)
+}
+
+fn gap_refusal(gap: Str) -> Text {
+  ladder_refusal(`{"colors": ["tint", "ink"], "gap": GAP}`.replace("GAP", gap))
+}
+
+test "a bad gap is refused" {
+  expect ladder_refusal(`{"colors": ["tint", "ink"]}`) == `"ladders[0].gap": is needed`
+  expect gap_refusal(each("-0.01", "100.01")) == `"ladders[0].gap": must be 0 to 100`
+  expect gap_refusal("5.001") == `"ladders[0].gap": must have at most 2 digits after the point`
+  expect gap_refusal(each("null", `"five"`, "true")).starts_with(`"ladders[0].gap": `)
+  expect gap_refusal(`"5"`) == "accepted"  // So is a ratio in quotes.
+}
+
+test "a ladder that's broken already is refused, with the two colors" {
+  expect gap_refusal("80") == "accepted"
+  expect gap_refusal("80.01")
+    == `"ladders[0]": "ink" must be at least 80.01 points more opaque than "tint"`
+  expect ladder_refusal(two_ladders + `, {"colors": ["paper", "ink", "tint"], "gap": 0}`)
+    == `"ladders[2]": "tint" must be at least 0.00 points more opaque than "ink"`
+}
+
 test "damaged input is read or refused, with no panic" (position: u16, new_byte: u8?) {
-  var source = copy sample.bytes
+  var source = each(Text(sample), with_ladders(two_ladders)).into_bytes()
   index = Int(position) % source.size
   if new_byte is some(byte) { source[index] = byte } else { source.truncate(index) }
   _ = decode(source) catch e { expect not e.message.is_empty() }
