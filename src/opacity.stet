@@ -10,3 +10,19 @@ pub fn steps_to_cover(gap: Points) -> Int {
 
   (255 * gap.units).ceil_div(10_000)
 }
+
+// Returns the size of a move. It rounds up, so that one just beyond a limit isn't taken to be
+// within it.
+pub fn points_between(start: u8, end: u8) -> Points {
+  claim 255 * (result.units - 1) < 10_000 * (Int(end) - start).abs() <= 255 * result.units
+
+  Hundredths.units((10_000 * (Int(end) - start).abs()).ceil_div(255))
+}
+
+fn is_translucent(alpha: u8) -> Bool { 0 < alpha < 255 }
+
+// Returns true if an unlocked color's alpha may end up there.
+pub fn may_move(start: u8, end: u8, limit: Points) -> Bool {
+  end == start
+    or (is_translucent(start) and is_translucent(end) and points_between(start, end) <= limit)
+}

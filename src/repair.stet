@@ -3,22 +3,22 @@
 import colors { Color }
 import ./contrast { Curve, Ratio }
 import ./distance { Distance, Move }
-import ./theme { Combination, Swatch, Theme }
+import ./opacity { Points }
+import ./theme { Combination, Swatch, Theme, are_apart }
 
 pub type Repair {
   pub readonly before: Theme,
   pub readonly after: Theme,
   pub readonly moves: List<Move>,  // For each swatch.
   pub readonly max_distance: Distance,
+  pub readonly max_opacity: Points,
   pub readonly curve: Curve,
 }
-  // Nothing changes but colors, and those keep their opacity.
+  // Nothing changes but colors.
   claim @after.combinations == @before.combinations and @after.rungs == @before.rungs
   claim @after.swatches.size == @before.swatches.size
   claim every id, swatch in @before.swatches {
-    @after.swatches[id].name == swatch.name
-      and @after.swatches[id].is_locked == swatch.is_locked
-      and @after.swatches[id].color.alpha() == swatch.color.alpha()
+    @after.swatches[id].name == swatch.name and @after.swatches[id].is_locked == swatch.is_locked
   }
 
   // **Locked colors never change.**
@@ -34,6 +34,16 @@ pub type Repair {
       and move.distance <= @max_distance
   }
 
+  // **No opacity moves too far,** and only a translucent one moves at all, to another such.
+  claim every id, swatch in @before.swatches {
+    is_opacity_allowed(swatch.color.alpha(), @after.swatches[id].color.alpha(), @max_opacity)
+  }
+
+  // **Every ladder holds.**
+  claim every rung in @before.rungs {
+    are_apart(@after.swatches[rung.fainter].color, @after.swatches[rung.stronger].color, rung.gap)
+  }
+
   // **A passing combination never comes to fail.**
   claim every combination in @before.combinations {
     if @before.passes(combination, @curve) { @after.passes(combination, @curve) }
@@ -45,13 +55,19 @@ pub type Repair {
       or @after.ratio(combination, @curve) >= @before.ratio(combination, @curve)
   }
 
+spec fn is_opacity_allowed(start: Int, end: Int, limit: Points) -> Bool {
+  10_000 * (end - start).abs() <= 255 * limit.units
+    and if start == 0 or start == 255 { end == start } else { 1 <= end <= 254 }
+}
+
 // Returns the lowest ratio that a repair of the theme may leave this combination with.
 pub fn ratio_to_keep(theme: Theme, combination: Combination, curve: Curve) -> Ratio {
   min(theme.ratio(combination, curve), combination.required)
 }
 
-fn may_recolor(swatch: Swatch, color: Color) -> Bool {
-  if swatch.is_locked { color == swatch.color } else { color.alpha() == swatch.color.alpha() }
+fn may_recolor(swatch: Swatch, color: Color, max_opacity: Points) -> Bool {
+  if swatch.is_locked { return color == swatch.color }
+  opacity.may_move(swatch.color.alpha(), color.alpha(), max_opacity)
 }
 
 fn recolored(theme: Theme, moves: [Move]) -> Theme {
@@ -66,12 +82,16 @@ pub fn Repair.checked(
   before: Theme,
   moves: [Move],
   max_distance: Distance,
+  max_opacity: Points,
   curve: Curve,
 ) -> Repair? {
   require moves.size == before.swatches.size
   require every id, move in moves { move.start == before.swatches[id].color }
   claim if result is some(repair) {
-    repair.before == before and repair.max_distance == max_distance and repair.curve == curve
+    repair.before == before
+      and repair.max_distance == max_distance
+      and repair.max_opacity == max_opacity
+      and repair.curve == curve
   }
 
   // The repaired theme has the proposed colors.
@@ -82,30 +102,36 @@ pub fn Repair.checked(
   // **A harmless palette is accepted,** and no other is.
   spec are_moves_allowed = every id, move in moves {
     move.distance <= max_distance
-      and move.end.alpha() == move.start.alpha()
+      and is_opacity_allowed(move.start.alpha(), move.end.alpha(), max_opacity)
       and (move.end == move.start or not before.swatches[id].is_locked)
+  }
+
+  spec are_ladders_kept = every rung in before.rungs {
+    are_apart(moves[rung.fainter].end, moves[rung.stronger].end, rung.gap)
   }
 
   claim if recolored(before, moves) returns proposed {
     (result is not none)
-      == (are_moves_allowed and every combination in before.combinations {
+      == (are_moves_allowed and are_ladders_kept and every combination in before.combinations {
         proposed.passes(combination, curve)
           or proposed.ratio(combination, curve) >= before.ratio(combination, curve)
       })
   }
 
   for id, move in moves {
-    if move.distance > max_distance or not may_recolor(before.swatches[id], move.end) {
+    if move.distance > max_distance or not may_recolor(before.swatches[id], move.end, max_opacity) {
       return none
     }
   }
 
   after = recolored(before, moves)
+  if not before.rungs.all(rung => rung.holds(after.swatches)) { return none }
+
   for combination in before.combinations {
     if after.ratio(combination, curve) < ratio_to_keep(before, combination, curve) { return none }
   }
 
-  Repair { before, after, moves, max_distance, curve }
+  Repair { before, after, moves, max_distance, max_opacity, curve }
 }
 
 pub type Status = still_passes | fixed | failing

@@ -1,4 +1,5 @@
 import ./samples { color, free, locked, text_on }
+import ./theme { Rung }
 
 // One gray is the text of a light button, where it fails, and of a dark menu, where it's at 3.245.
 fn repair_with(palette: [Str], menu_needs: Ratio = 3, max_distance: Distance = 25) -> Repair? {
@@ -9,7 +10,7 @@ fn repair_with(palette: [Str], menu_needs: Ratio = 3, max_distance: Distance = 2
 
   curve = Curve()
   moves = List.filled_by(3, id => Move(theme.swatches[id].color, color(palette[id]), curve))
-  Repair.checked(theme, moves, max_distance, curve)
+  Repair.checked(theme, moves, max_distance, 0, curve)
 }
 
 test "a palette that serves both uses is accepted" {
@@ -38,4 +39,44 @@ test "a color may move by the allowed distance, and not a hundredth more" {
   palette = ["#f0f0f0", "#6d6d6d", "#242424"]
   expect repair_with(palette, max_distance: 3.11) is not none
   expect repair_with(palette, max_distance: 3.1) is none
+}
+
+// Gives one color a new alpha. The first two are in a ladder, and must stay 51 apart.
+fn accepts_alpha(id: Size, alpha: u8, max_opacity: Points = 100) -> Bool {
+  theme = Theme {
+    swatches: [
+      free("#00000040"),
+      free("#00000080"),
+      locked("#00000080"),
+      free("black"),
+      free("transparent"),
+    ],
+    combinations: [],
+    rungs: [Rung { fainter: 0, stronger: 1, gap: 20 }],
+  }
+
+  curve = Curve()
+  var moves = theme.swatches.map(swatch => Move(swatch.color, swatch.color, curve))
+  moves[id] = Move(moves[id].start, moves[id].start.with_alpha(alpha), curve)
+  Repair.checked(theme, moves, 0, max_opacity, curve) is not none
+}
+
+test "an opacity may move by the allowed points, and not a hundredth more" {
+  expect accepts_alpha(1, 0x80 + 26, 10.2) and not accepts_alpha(1, 0x80 + 26, 10.19)
+  expect accepts_alpha(0, 0x40 - 26, 10.2) and not accepts_alpha(0, 0x40 - 26, 10.19)
+  expect not accepts_alpha(1, 0x81, 0)
+}
+
+test "a translucent color stays translucent" {
+  expect accepts_alpha(0, 1) and not accepts_alpha(0, 0)
+  expect accepts_alpha(1, 254) and not accepts_alpha(1, 255)
+}
+
+test "a locked, opaque or fully transparent color keeps its opacity" {
+  expect not accepts_alpha(2, 0x81) and not accepts_alpha(3, 254) and not accepts_alpha(4, 1)
+}
+
+test "a palette that breaks a ladder is refused" {
+  expect accepts_alpha(0, 0x80 - 51) and not accepts_alpha(0, 0x80 - 50)
+  expect accepts_alpha(1, 0x40 + 51) and not accepts_alpha(1, 0x40 + 50)
 }

@@ -39,7 +39,7 @@ pub fn propose(
 
   shades = solver.shades()
   moves = List.filled_by(shades.size, id => Move(theme.swatches[id].color, shades[id].color, curve))
-  repair = Repair.checked(theme, moves, max_distance, curve)
+  repair = Repair.checked(theme, moves, max_distance, 0, curve)
     else panic("the solver keeps every lock, every floor and the distance")
   Proposal { repair, reasons: reasons_for_failures(repair, gave_up_on, effort) }
 }
