@@ -61,6 +61,41 @@ pub fn over(top: Color, bottom: Color) -> Color {
   )
 }
 
+// The colors whose every channel, and alpha, lies between those of `low` and `high`.
+pub data Bounds { low: Color, high: Color }
+
+pub spec fn Bounds.has(self, color: Color) -> Bool {
+  @low.alpha() <= color.alpha() <= @high.alpha() and every channel: Channel {
+    channel.value_in(@low) <= channel.value_in(color) <= channel.value_in(@high)
+  }
+}
+
+// Returns bounds on the pixel that shows when one of these colors covers one of `bottom`'s.
+pub fn Bounds.over(self, bottom: Bounds) -> Bounds {
+  (low, high) = (over(@low, bottom.low), over(@high, bottom.high))
+  if @low.alpha() == @high.alpha() { return Bounds { low, high } }
+
+  // More opacity may lighten one channel and darken another, but each one's extreme is at an end.
+  other_low = over(@low.with_alpha(@high.alpha()), bottom.low)
+  other_high = over(@high.with_alpha(@low.alpha()), bottom.high)
+  Bounds { low: darkest(low, other_low), high: lightest(high, other_high) }
+}
+
+fn darkest(a: Color, b: Color) -> Color {
+  opaque(min(a.red(), b.red()), min(a.green(), b.green()), min(a.blue(), b.blue()))
+}
+
+fn lightest(a: Color, b: Color) -> Color {
+  opaque(max(a.red(), b.red()), max(a.green(), b.green()), max(a.blue(), b.blue()))
+}
+
+// **The bounds leave out no blend.** The search rules out shades and opacities on the strength of
+// this.
+pub proof fn bounds_have_every_blend(tops: Bounds, bottoms: Bounds, top: Color, bottom: Color) {
+  require tops.has(top) and bottoms.has(bottom)
+  claim tops.over(bottoms).has(over(top, bottom))
+}
+
 spec fn is_no_darker(color: Color, than: Color) -> Bool {
   color.alpha() == than.alpha()
     and every channel: Channel { channel.value_in(color) >= channel.value_in(than) }

@@ -9,3 +9,9 @@ test "an opaque layer hides what's below, and a clear one shows it" (top: Rgb, b
   expect over(top.color(), bottom.color()) == top.color()
   expect over(top.color().with_alpha(0), bottom.color()) == bottom.color()
 }
+
+test "more opacity may bound one channel from above and another from below" {
+  red = Bounds { low: color("#ff000033"), high: color("#ff0000cc") }
+  expect red.over(Bounds { low: color("blue"), high: color("blue") })
+    == Bounds { low: color("#330033"), high: color("#cc00cc") }
+}

@@ -3,6 +3,7 @@
 // Lightening a layer never darkens a pixel. So if each swatch is held to a span of its ramp, the
 // ends of those spans bound the best ratio that a combination can reach. That rules out whole spans
 // at a time, and carries a change in one color on to the colors that it's paired with.
+import ./blend { Bounds }
 import ./contrast { Curve, Ratio }
 import ./distance { Distance }
 import ./ramp { Position, Ramp, Shade }
@@ -237,12 +238,13 @@ fn first_step(last: Int, is_far_enough: fn(Int) -> Bool) -> Int {
 
 // If this is false, no shades within the spans meet the floor.
 fn Solver.could_meet_floor(self, id: CombinationId, span_of: fn(SwatchId) -> Span) -> Bool {
-  darkest = @paint(id, swatch => span_of(swatch).low)
-  lightest = @paint(id, swatch => span_of(swatch).high)
-  @curve.brightness(lightest.text).times_brighter(@curve.brightness(darkest.background))
-      >= @floors[id]
-    or @curve.brightness(lightest.background).times_brighter(@curve.brightness(darkest.text))
-      >= @floors[id]
+  (text, background) = @combinations[id].paint_bounds(swatch => Bounds {
+    low: @ramps[swatch].shades[span_of(swatch).low].color,
+    high: @ramps[swatch].shades[span_of(swatch).high].color,
+  })
+
+  @curve.brightness(text.high).times_brighter(@curve.brightness(background.low)) >= @floors[id]
+    or @curve.brightness(background.high).times_brighter(@curve.brightness(text.low)) >= @floors[id]
 }
 
 fn Solver.meets_floor(self, id: CombinationId, positions: [Position]) -> Bool {

@@ -1,6 +1,6 @@
 // A theme's named colors, and the combinations in which its controls layer them.
 import colors { Color }
-import ./blend
+import ./blend { Bounds }
 import ./contrast { Curve, Ratio }
 import ./opacity { Points }
 
@@ -71,6 +71,21 @@ pub fn Combination.paint(self, color_of: fn(SwatchId) -> Color) -> Pixels {
   }
 
   Pixels { text, background }
+}
+
+// Returns bounds on the text and the background that `paint` gives, from bounds on each color.
+pub fn Combination.paint_bounds(self, bounds_of: fn(SwatchId) -> Bounds) -> (Bounds, Bounds) {
+  var background = bounds_of(@base)
+  for layer in @below_text { background = bounds_of(layer).over(background) }
+
+  var text = bounds_of(@text).over(background)
+  for layer in @above_text {
+    overlay = bounds_of(layer)
+    text = overlay.over(text)
+    background = overlay.over(background)
+  }
+
+  (text, background)
 }
 
 pub fn Theme.pixels(self, combination: Combination) -> Pixels {

@@ -1,3 +1,4 @@
+import random
 import ./samples { color, free, text_on }
 
 const label = text_on(1, 0, 4.5)
@@ -27,4 +28,32 @@ test "a ratio passes on its threshold, and fails just below it" {
   expect theme_of(["white", "black"]).passes(Combination { ..label, required: 21 }, Curve())
   expect theme_of(["gray", "gray"]).passes(Combination { ..label, required: 1 }, Curve())
   expect theme_of(["white", "#9a6c5a"]).failure_count(Curve()) == 1  // 4.49999985
+}
+
+fn channels(pixel: Color) -> [u8; 3] { [pixel.red(), pixel.green(), pixel.blue()] }
+
+// Returns a color and bounds that have it.
+fn bounded_color(edit rng: random.Rng) -> (Color, Bounds) {
+  values = List.filled_by(4, _ => List.filled_by(3, _ => u8(rng.below(256))).sorted())
+  ordered = List.filled_by(3, at => {
+    colors.rgb(values[0][at], values[1][at], values[2][at]).with_alpha(values[3][at])
+  })
+
+  (ordered[1], Bounds { low: ordered[0], high: ordered[2] })
+}
+
+test "colors within their bounds give pixels within theirs" (seed: u64) {
+  var rng = random.new(seed)
+  palette = List.filled_by(5, _ => bounded_color(edit rng))
+  below_text: List<SwatchId> = List.filled_by(rng.below(3), _ => rng.below(5))
+  above_text: List<SwatchId> = List.filled_by(rng.below(3), _ => rng.below(5))
+  combination = Combination { ..label, below_text, above_text }
+
+  pixels = combination.paint(id => palette[id].0)
+  (text, background) = combination.paint_bounds(id => palette[id].1)
+  for (pixel, bounds) in [(pixels.text, text), (pixels.background, background)] {
+    for at, value in channels(pixel) {
+      expect channels(bounds.low)[at] <= value <= channels(bounds.high)[at]
+    }
+  }
 }
