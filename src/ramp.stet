@@ -3,6 +3,7 @@ import colors { Color }
 import ./blend
 import ./contrast { Curve }
 import ./distance { Distance }
+import ./opacity { Points }
 import ./theme { Swatch }
 
 pub data Shade { color: Color, distance: Distance }
@@ -10,6 +11,8 @@ pub data Shade { color: Color, distance: Distance }
 // A color's shades, from the darkest to the lightest. The search relies on no channel ever falling
 // along a ramp. The distances are only roughly in order: a mix is rounded, which shifts its hue, so
 // it can be nearer to the original than the mix before it.
+//
+// A ramp of opacities goes from the faintest to the most opaque, and its distances are in points.
 pub data Ramp { shades: List<Shade>, original: Position } where original < shades.size
 
 // An index into a ramp's shades.
@@ -27,6 +30,19 @@ pub fn Ramp.new(swatch: Swatch, max_distance: Distance, curve: Curve) -> Ramp {
   darker = shades_toward(colors.rgb(0, 0, 0), swatch.color, max_distance, curve)
   lighter = shades_toward(colors.rgb(255, 255, 255), swatch.color, max_distance, curve)
   Ramp { shades: darker.reversed() + [unchanged] + lighter, original: darker.size }
+}
+
+pub fn Ramp.of_opacities(swatch: Swatch, max_opacity: Points) -> Ramp {
+  start = swatch.color.alpha()
+  limit: Points = if swatch.is_locked { 0 } else { max_opacity }
+  alphas =
+    List.filled_by(256, alpha => u8(alpha)).filter(end => opacity.may_move(start, end, limit))
+  shades = alphas.map(end => Shade {
+    color: swatch.color.with_alpha(end),
+    distance: Distance.units(opacity.points_between(start, end).units),
+  })
+
+  Ramp { shades, original: start - alphas[0] }
 }
 
 // Mixes more and more of `end` into the color. Each mix is rounded to whole channel values before

@@ -1,4 +1,4 @@
-import ./samples { Rgb, color, mixes_within }
+import ./samples { Rgb, color, mixes_within, opacities_within }
 
 fn ramp_of(original: Color, max_distance: Distance) -> Ramp {
   Ramp(Swatch { name: "ink", color: original, is_locked: false }, max_distance, Curve())
@@ -52,4 +52,17 @@ test "a ramp is ordered as the search needs, and keeps its opacity" (
     expect darker.color.blue() <= lighter.color.blue()
     expect darker.color != lighter.color
   }
+}
+
+test "a ramp of opacities has every one within the limit, unless it's locked" (
+  rgb: Rgb,
+  alpha: u8,
+  limit: Points,
+) {
+  swatch = Swatch { name: "ink", color: rgb.color().with_alpha(alpha), is_locked: false }
+  ramp = Ramp.of_opacities(swatch, limit)
+  expect ramp.shades == opacities_within(swatch.color, limit)
+  expect ramp.shades[ramp.original].color == swatch.color
+  expect Ramp.of_opacities(Swatch { ..swatch, is_locked: true }, limit).shades
+    == [Shade { color: swatch.color, distance: 0 }]
 }

@@ -2,6 +2,7 @@
 import colors { Color }
 import ./contrast { Curve, Ratio }
 import ./distance { Distance }
+import ./opacity { Points }
 import ./ramp { Shade }
 import ./theme { Combination, Swatch, SwatchId }
 
@@ -45,4 +46,20 @@ pub fn mixes_within(original: Color, max_distance: Distance, curve: Curve) -> Li
   List
     .filled_by(mixes.size, at => Shade { color: mixes[at], distance: distances[at] })
     .filter(shade => shade.distance <= max_distance)
+}
+
+// Lists the color at each opacity that NOTES.md lets it have, with the points of that move. It
+// judges the opacity module too, so it mustn't call it.
+pub fn opacities_within(original: Color, max_opacity: Points) -> List<Shade> {
+  if original.alpha() is 0 | 255 { return [Shade { color: original, distance: 0 }] }
+
+  var opacities = List<Shade>()
+  for alpha in 1..=254 {
+    points = Distance(100 * (alpha - original.alpha()).abs()).div(255, :up)
+    if points.units <= max_opacity.units {
+      opacities.push(Shade { color: original.with_alpha(u8(alpha)), distance: points })
+    }
+  }
+
+  opacities
 }

@@ -1,12 +1,13 @@
 // Proposes a repair for a whole theme.
 import ./contrast { Curve }
 import ./distance { Distance, Move }
+import ./opacity { Points }
 import ./repair { Repair }
 import ./solver { CombinationId, Effort, Outcome, Solver }
 import ./theme { Theme }
 
 pub type Reason =
-  | impossible  // No shades fix it, even if nothing else is fixed.
+  | impossible  // No allowed colors fix it, even if nothing else is fixed.
   | has_rivals  // Some do, but they lose another of the repair's fixes.
   | gave_up     // A fix may exist.
 
@@ -20,11 +21,13 @@ pub fn propose(
   max_distance: Distance,
   curve: Curve,
   effort: Effort = Effort {},
+  max_opacity: Points = 0,
 ) -> Proposal {
   claim result.repair.before == theme and result.repair.curve == curve
-  claim result.repair.max_distance == max_distance
+  claim result.repair.max_distance == max_distance and result.repair.max_opacity == max_opacity
 
-  var solver = Solver(theme, max_distance, curve, effort), to_retry = List<CombinationId>()
+  var solver = Solver(theme, max_distance, max_opacity, curve, effort)
+  var to_retry = List<CombinationId>()
   for id in 0..theme.combinations.size {
     if solver.fix(id) is :gave_up { to_retry.push(id) }
   }
@@ -37,10 +40,10 @@ pub fn propose(
 
   shrink_changes(edit solver, theme.swatches.size)
 
-  shades = solver.shades()
-  moves = List.filled_by(shades.size, id => Move(theme.swatches[id].color, shades[id].color, curve))
-  repair = Repair.checked(theme, moves, max_distance, 0, curve)
-    else panic("the solver keeps every lock, every floor and the distance")
+  palette = solver.palette()
+  moves = List.filled_by(palette.size, id => Move(theme.swatches[id].color, palette[id], curve))
+  repair = Repair.checked(theme, moves, max_distance, max_opacity, curve)
+    else panic("the solver keeps every lock, floor, ladder and limit")
   Proposal { repair, reasons: reasons_for_failures(repair, gave_up_on, effort) }
 }
 
@@ -51,7 +54,8 @@ fn reasons_for_failures(
   effort: Effort,
 ) -> Map<CombinationId, Reason> {
   any_fix_will_do = Effort { ..effort, to_improve: 0 }
-  var solver = Solver(repair.before, repair.max_distance, repair.curve, any_fix_will_do)
+  var solver =
+    Solver(repair.before, repair.max_distance, repair.max_opacity, repair.curve, any_fix_will_do)
   var reasons = Map<CombinationId, Reason>()
   for id, combination in repair.before.combinations {
     if repair.status(combination) is not :failing { continue }

@@ -1,10 +1,12 @@
-import colors
+import colors { Color }
 import random
 import ./distance
+import ./opacity { Hundredths }
+import ./ramp { Shade }
 import ./report
-import ./samples { free, locked, mixes_within, text_on }
+import ./samples { free, locked, mixes_within, opacities_within, text_on }
 import ./contrast { Ratio, Thousandths }
-import ./theme { Combination, Swatch }
+import ./theme { Combination, Rung, Swatch }
 
 fn palette(proposal: Proposal) -> Text {
   proposal.repair.after.swatches.map(swatch => "{swatch.color}").join(" ")
@@ -57,6 +59,32 @@ test "a mix isn't overlooked for being no farther than the one before it" {
   expect palette(propose(theme, 24.86, Curve())) == "#fe83d4 #000000"
 }
 
+test "a ladder carries a fix up through colors that are in no state" {
+  var theme = Theme {
+    swatches: [free("#00000066"), free("#00000070"), free("#00000080"), locked("white")],
+    combinations: [text_on(0, 3, 4.5)],
+    rungs: [Rung { fainter: 1, stronger: 2, gap: 0.4 }, Rung { fainter: 0, stronger: 1, gap: 0 }],
+  }
+
+  expect palette(propose(theme, 25, Curve(), max_opacity: 25))
+    == "#00000089 #00000089 #0000008b #ffffff"
+  theme.swatches[2].is_locked = true
+  expect propose(theme, 25, Curve(), max_opacity: 25).reasons[0] == :impossible
+}
+
+test "a ladder carries a fix down, but makes no color fully transparent" {
+  var theme = Theme {
+    swatches: [locked("#303030"), locked("#ffa090"), free("#ffffff3d"), free("#ffffff10")],
+    combinations: [Combination { ..text_on(1, 0, 4.5), below_text: [2] }],
+    rungs: [Rung { fainter: 3, stronger: 2, gap: 12.15 }],
+  }
+
+  expect palette(propose(theme, 0, Curve(), max_opacity: 25))
+    == "#303030 #ffa090 #ffffff20 #ffffff01"
+  theme.rungs[0].gap = 12.16
+  expect propose(theme, 0, Curve(), max_opacity: 25).reasons[0] == :impossible
+}
+
 // Makes a theme of three colors, which may share any roles. It requires nothing of them yet.
 fn small_theme(edit rng: random.Rng) -> Theme {
   var theme = Theme { swatches: [], combinations: [] }
@@ -76,10 +104,35 @@ fn small_theme(edit rng: random.Rng) -> Theme {
   theme
 }
 
+// The same, for three colors of any opacity on a locked base.
+fn faint_theme(edit rng: random.Rng) -> Theme {
+  var theme = Theme { swatches: [], combinations: [] }
+  for id in 0..4 {
+    opaque = colors.rgb(u8(rng.below(256)), u8(rng.below(256)), u8(rng.below(256)))
+    alpha = if rng.below(6) == 0 { [0, 1, 254, 255][rng.below(4)] } else { rng.below(256) }
+    color = if id < 3 { opaque.with_alpha(u8(alpha)) } else { opaque }
+    theme.swatches.push(Swatch { name: "{id}", color, is_locked: id == 3 })
+  }
+
+  for _ in 0..3 {
+    var combination = text_on(rng.below(3), 3, 1)
+    if rng.below(2) == 0 { combination.below_text.push(rng.below(3)) }
+    if rng.below(4) == 0 { combination.above_text.push(rng.below(3)) }
+    theme.combinations.push(combination)
+  }
+
+  theme
+}
+
 // Each required ratio is within `percent` of the actual one, so that most failures can be fixed,
 // and a fix often threatens another combination.
-fn tight_theme(seed: u64, percent: Int = 8) -> Theme {
-  var rng = random.new(seed), theme = small_theme(edit rng)
+fn tight_theme(seed: u64, percent: Int = 8, is_faint: Bool = false) -> Theme {
+  var rng = random.new(seed)
+  var theme = if is_faint { faint_theme(edit rng) } else { small_theme(edit rng) }
+  if is_faint {
+    for _ in 0..2 { add_tight_ladder(edit theme, edit rng) }
+  }
+
   curve = Curve()
   for id in 0..theme.combinations.size {
     actual = theme.ratio(theme.combinations[id], curve)
@@ -90,16 +143,41 @@ fn tight_theme(seed: u64, percent: Int = 8) -> Theme {
   theme
 }
 
-// A recolored theme, and its total distance, counting 1 more for each changed color.
+// A recolored theme, and its total of distances and points, counting 1 more for each changed color.
 data Variant { theme: Theme, cost: Distance }
 
-// Lists the theme in every choice of mixes that spoils no combination.
-fn harmless_variants(theme: Theme, max_distance: Distance, curve: Curve) -> List<Variant> {
+// Lists every mix at every opacity, with the total of its distance and its points.
+fn colors_within(
+  original: Color,
+  max_distance: Distance,
+  max_opacity: Points,
+  curve: Curve,
+) -> List<Shade> {
+  mixes_within(original, max_distance, curve).flat_map(mix => {
+    opacities_within(mix.color, max_opacity)
+      .map(moved => Shade { ..moved, distance: mix.distance + moved.distance })
+  })
+}
+
+// Returns how many points more opaque the stronger color is, rounded down.
+fn actual_gap(theme: Theme, rung: Rung) -> Hundredths {
+  steps =
+    Int(theme.swatches[rung.stronger].color.alpha()) - theme.swatches[rung.fainter].color.alpha()
+  Hundredths.units((10_000 * steps).floor_div(255))
+}
+
+// Lists the theme in every choice of colors that spoils no combination and no ladder.
+fn harmless_variants(
+  theme: Theme,
+  max_distance: Distance,
+  curve: Curve,
+  max_opacity: Points,
+) -> List<Variant> {
   var variants: List<Variant> = [Variant { theme, cost: 0 }]
   for id, swatch in theme.swatches {
     if swatch.is_locked { continue }
 
-    mixes = mixes_within(swatch.color, max_distance, curve)
+    mixes = colors_within(swatch.color, max_distance, max_opacity, curve)
     variants = variants.flat_map(variant => mixes.map(mix => {
       var recolored = variant
       recolored.theme.swatches[id].color = mix.color
@@ -108,6 +186,7 @@ fn harmless_variants(theme: Theme, max_distance: Distance, curve: Curve) -> List
     }))
   }
 
+  variants.retain(variant => theme.rungs.all(rung => actual_gap(variant.theme, rung) >= rung.gap))
   variants.filter(variant => theme.combinations.all(combination => {
     variant.theme.passes(combination, curve)
       or variant.theme.ratio(combination, curve) >= theme.ratio(combination, curve)
@@ -115,8 +194,13 @@ fn harmless_variants(theme: Theme, max_distance: Distance, curve: Curve) -> List
 }
 
 // Keeps the variants that fix each combination that can still be fixed, in the theme's order.
-fn best_variants(theme: Theme, max_distance: Distance, curve: Curve) -> List<Variant> {
-  var best = harmless_variants(theme, max_distance, curve)
+fn best_variants(
+  theme: Theme,
+  max_distance: Distance,
+  curve: Curve,
+  max_opacity: Points = 0,
+) -> List<Variant> {
+  var best = harmless_variants(theme, max_distance, curve, max_opacity)
   for combination in theme.combinations {
     passing = best.filter(variant => variant.theme.passes(combination, curve))
     if not passing.is_empty() { best = passing }
@@ -125,16 +209,33 @@ fn best_variants(theme: Theme, max_distance: Distance, curve: Curve) -> List<Var
   best
 }
 
+// Adds a ladder of up to three of the first four colors, whose gaps have at most 1 point to spare.
+fn add_tight_ladder(edit theme: Theme, edit rng: random.Rng) {
+  var ids: List<Size> = [0, 1, 2, 3]
+  rng.shuffle(edit ids)
+  ladder = ids[..1 + rng.below(3)].sorted_by(id => theme.swatches[id].color.alpha())
+  for at in 1..ladder.size {
+    var rung = Rung { fainter: ladder[at - 1], stronger: ladder[at], gap: 0 }
+    rung.gap = max(actual_gap(theme, rung) - Hundredths.units(rng.below(101)), 0)
+    theme.rungs.push(rung)
+  }
+}
+
 // The farther the colors may go, the fewer can be free if every palette is to be tried.
-table Reach | free_count: Size | max_distance: Distance | percent: Int {
-  short     | 3                | 1                      | 8
-  middle    | 2                | 5                      | 25
-  usual     | 1                | 25                     | 80
-  unlimited | 1                | 100                    | 200
+table Reach         | free_count: Size | max_distance: Distance | percent: Int | max_opacity: Points {
+  short             | 3                | 1                      | 8            | 0
+  middle            | 2                | 5                      | 25           | 0
+  usual             | 1                | 25                     | 80           | 0
+  unlimited         | 1                | 100                    | 200          | 0
+  short_opacity     | 3                | 0                      | 3            | 2
+  middle_opacity    | 2                | 0                      | 8            | 7.5
+  unlimited_opacity | 1                | 0                      | 60           | 100
+  short_both        | 2                | 0.6                    | 3            | 1.18
+  middle_both       | 1                | 5                      | 10           | 5
 }
 
 fn Reach.theme(self, seed: u64) -> Theme {
-  var theme = tight_theme(seed, @percent)
+  var theme = tight_theme(seed, @percent, is_faint: @max_opacity > 0)
   for extra in @free_count..3 { theme.swatches[(Int(seed % 3) + extra) % 3].is_locked = true }
   theme
 }
@@ -143,8 +244,8 @@ test "the search fixes whatever trying every palette would" (seed: u64) {
   curve = Curve()
   for reach in Reach.all {
     theme = reach.theme(seed)
-    proposal = propose(theme, reach.max_distance, curve)
-    best = best_variants(theme, reach.max_distance, curve)
+    proposal = propose(theme, reach.max_distance, curve, max_opacity: reach.max_opacity)
+    best = best_variants(theme, reach.max_distance, curve, reach.max_opacity)
     expect best.any(variant => variant.theme == proposal.repair.after)
     expect not proposal.reasons.values().has(:gave_up)
   }
@@ -155,15 +256,20 @@ fn is_fixed_or_explained(proposal: Proposal, combination: Combination, reason: S
     or report.of_repair(proposal).contains("{combination.state}  {reason}\n")
 }
 
-fn expect_true_reasons(take theme: Theme, max_distance: Distance, little_effort: Effort) {
+fn expect_true_reasons(
+  take theme: Theme,
+  max_distance: Distance,
+  little_effort: Effort,
+  max_opacity: Points = 0,
+) {
   for id, edit combination in theme.combinations { combination.state = "state{id}" }
 
   curve = Curve()
-  harmless = harmless_variants(theme, max_distance, curve)
-  proposal = propose(theme, max_distance, curve)
+  harmless = harmless_variants(theme, max_distance, curve, max_opacity)
+  proposal = propose(theme, max_distance, curve, max_opacity: max_opacity)
 
   // A search that's cut short may give up, and then a later failure is fixed ahead of its turn.
-  hurried = propose(theme, max_distance, curve, little_effort)
+  hurried = propose(theme, max_distance, curve, little_effort, max_opacity)
   for combination in theme.combinations {
     reason: Text = if harmless.any(variant => variant.theme.passes(combination, curve)) {
       "it can be fixed, but only in place of another fix"
@@ -202,7 +308,7 @@ test "the reason that's given for each failure is what trying every palette show
   little_effort = Effort { to_find: 1 + Int(seed % 30) }
   expect_true_reasons(rival_theme(seed), 5, little_effort)
   for reach in Reach.all {
-    expect_true_reasons(reach.theme(seed), reach.max_distance, little_effort)
+    expect_true_reasons(reach.theme(seed), reach.max_distance, little_effort, reach.max_opacity)
   }
 }
 
@@ -220,8 +326,9 @@ test "a lone failure gets the cheapest repair that there is" (seed: u64) {
     passing = theme.combinations.filter(combination => theme.passes(combination, curve))
     theme.combinations = passing + failing.first_items(1)
 
-    repaired = propose(theme, reach.max_distance, curve).repair.after
-    best = best_variants(theme, reach.max_distance, curve)
+    repaired =
+      propose(theme, reach.max_distance, curve, max_opacity: reach.max_opacity).repair.after
+    best = best_variants(theme, reach.max_distance, curve, reach.max_opacity)
     expect best.first_where(variant => variant.theme == repaired)?.cost
       == best.map(variant => variant.cost).min()
   }

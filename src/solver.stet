@@ -1,17 +1,20 @@
-// Chooses a shade for every swatch at once, by branch and bound.
+// Chooses a shade and an opacity for every swatch at once, by branch and bound.
 //
-// Lightening a layer never darkens a pixel. So if each swatch is held to a span of its ramp, the
-// ends of those spans bound the best ratio that a combination can reach. That rules out whole spans
-// at a time, and carries a change in one color on to the colors that it's paired with.
+// Lightening a layer never darkens a pixel, and more opacity only draws the pixel toward the layer.
+// So if each swatch is held to a span of its ramps, the ends of those spans bound the best ratio
+// that a combination can reach. That rules out whole spans at a time, and carries a change in one
+// color on to the colors that it's paired with.
+import colors { Color }
 import ./blend { Bounds }
 import ./contrast { Curve, Ratio }
 import ./distance { Distance }
-import ./ramp { Position, Ramp, Shade }
+import ./opacity { Points }
+import ./ramp { Position, Ramp }
 import ./repair
-import ./theme { Combination, Pixels, SwatchId, Theme }
+import ./theme { Combination, Rung, SwatchId, Theme }
 
-// A palette's cost is the sum of its distances, and this for each color that it changes, so that a
-// second color isn't touched for a saving that nobody could see.
+// A palette's cost is the sum of its distances and points, and this for each color that it changes,
+// so that a second color isn't touched for a saving that nobody could see.
 const cost_of_a_change: Distance = 1
 
 // How many times one search may revisit a combination. Counting work and not time means that a
@@ -21,34 +24,52 @@ pub data Effort { to_find: Int = 200_000, to_improve: Int = 20_000 }
 // A position in a theme's combinations.
 pub type CombinationId = Size
 
+// A position in the solver's ramps. A swatch's ramp of shades has the swatch's own id, and the
+// ramps of opacities come after those.
+type RampId = Size
+
 type Span { low: Position, high: Position }
+
+// A rung of a ladder: the position on `stronger` is at least `lead` more than that on `fainter`.
+type Link { fainter: RampId, stronger: RampId, lead: Int }
 
 // A part of the search that's still to be tried. Its spans have been narrowed by the first
 // `watched_count` of the watched combinations, and after that, `split`'s span was halved.
-type Branch { spans: List<Span>, watched_count: Size = 0, split: SwatchId? = none }
+type Branch { spans: List<Span>, watched_count: Size = 0, split: RampId? = none }
 
-// Between calls, the shades at `positions` give every combination at least its ratio in `floors`.
+// Between calls, the colors at `positions` keep every link, and give every combination at least its
+// ratio in `floors`.
 pub type Solver {
   curve: Curve,
   effort: Effort,
   combinations: List<Combination>,
-  members: List<List<SwatchId>>,    // For each combination.
+  members: List<List<RampId>>,      // For each combination.
   floors: List<Ratio>,              // For each combination.
-  uses: List<List<CombinationId>>,  // For each swatch.
-  ramps: List<Ramp>,                // For each swatch.
-  positions: List<Position>,        // For each swatch.
+  uses: List<List<CombinationId>>,  // For each ramp.
+  ramps: List<Ramp>,
+  positions: List<Position>,     // For each ramp.
+  opacity_ramps: List<RampId?>,  // For each swatch.
+  links: List<Link>,
 }
 
 pub type Outcome = solved | impossible | gave_up
 
-pub fn Solver.new(theme: Theme, max_distance: Distance, curve: Curve, effort: Effort) -> Solver {
-  members = theme.combinations.map(combination => combination.swatch_ids())
-  var uses = List.filled(theme.swatches.size, List<CombinationId>())
-  for combination, swatches in members {
-    for swatch in swatches { uses[swatch].push(combination) }
+pub fn Solver.new(
+  theme: Theme,
+  max_distance: Distance,
+  max_opacity: Points,
+  curve: Curve,
+  effort: Effort,
+) -> Solver {
+  var ramps = theme.swatches.map(swatch => Ramp(swatch, max_distance, curve))
+  opacity_ramps = add_opacity_ramps(edit ramps, theme, max_opacity)
+  links = theme.rungs.map(rung => Link(rung, ramps, opacity_ramps))
+  members = theme.combinations.map(combination => ramps_of(combination.swatch_ids(), opacity_ramps))
+  var uses = List.filled(ramps.size, List<CombinationId>())
+  for combination, its_ramps in members {
+    for ramp in its_ramps { uses[ramp].push(combination) }
   }
 
-  ramps = theme.swatches.map(swatch => Ramp(swatch, max_distance, curve))
   positions = ramps.map(ramp => ramp.original)
   floors = theme.combinations.map(combination => repair.ratio_to_keep(theme, combination, curve))
   Solver {
@@ -60,11 +81,42 @@ pub fn Solver.new(theme: Theme, max_distance: Distance, curve: Curve, effort: Ef
     uses,
     ramps,
     positions,
+    opacity_ramps,
+    links,
   }
 }
 
-pub fn Solver.shades(self) -> List<Shade> {
-  List.filled_by(@ramps.size, swatch => @ramps[swatch].shades[@positions[swatch]])
+// Each ramp slows every search, so an opacity only gets one if it can move or is in a ladder.
+fn add_opacity_ramps(edit ramps: List<Ramp>, theme: Theme, max_opacity: Points) -> List<RampId?> {
+  var in_ladders = Set<SwatchId>(), ids = List<RampId?>()
+  for rung in theme.rungs { in_ladders.extend([rung.fainter, rung.stronger]) }
+
+  for id, swatch in theme.swatches {
+    opacities = Ramp.of_opacities(swatch, max_opacity)
+    if opacities.shades.size > 1 or in_ladders.has(id) {
+      ids.push(ramps.size)
+      ramps.push(opacities)
+    } else {
+      ids.push(none)
+    }
+  }
+
+  ids
+}
+
+fn ramps_of(swatches: [SwatchId], opacity_ramps: [RampId?]) -> List<RampId> {
+  swatches + swatches.filter_map(swatch => opacity_ramps[swatch])
+}
+
+fn Link.new(rung: Rung, ramps: [Ramp], opacity_ramps: [RampId?]) -> Link {
+  (some(fainter), some(stronger)) = (opacity_ramps[rung.fainter], opacity_ramps[rung.stronger])
+    else panic("each color in a ladder has a ramp of opacities")
+  head_start = Int(ramps[stronger].shades[0].color.alpha()) - ramps[fainter].shades[0].color.alpha()
+  Link { fainter, stronger, lead: opacity.steps_to_cover(rung.gap) - head_start }
+}
+
+pub fn Solver.palette(self) -> List<Color> {
+  List.filled_by(@opacity_ramps.size, swatch => @color(swatch, ramp => @positions[ramp]))
 }
 
 // Moves any swatches that it takes to make this combination pass, and keeps it passing from then
@@ -91,17 +143,17 @@ pub fn Solver.rehearse_fix(edit self, target: CombinationId) -> Outcome {
 pub fn Solver.group_around(self, center: SwatchId) -> List<SwatchId> {
   var group = Set.of([center])
   for id in @uses[center] {
-    group.extend(@members[id].filter(swatch => @positions[swatch] != @ramps[swatch].original))
+    group.extend(@combinations[id].swatch_ids().filter(swatch => @is_changed(swatch, @positions)))
   }
 
   group.keys()
 }
 
-// Chooses these swatches' shades afresh, with the others held still. Returns true if that made the
+// Chooses these swatches' colors afresh, with the others held still. Returns true if that made the
 // palette cheaper.
 pub fn Solver.improve(edit self, group: [SwatchId]) -> Bool {
   var spans = @positions.map(position => Span { low: position, high: position })
-  for swatch in group { spans[swatch] = whole_span(@ramps[swatch]) }
+  for ramp in ramps_of(group, @opacity_ramps) { spans[ramp] = whole_span(@ramps[ramp]) }
 
   originals = @ramps.map(ramp => ramp.original)
   @solve(spans, preferred: originals, watched: Set(), cheaper_than: @cost(@positions)) is :solved
@@ -127,8 +179,10 @@ fn Solver.solve(
     var branch = pending.pop() else break
     if not @narrow(edit branch, watched, edit work) { continue }
 
-    candidate: List<Position> = List.filled_by(preferred.size, swatch => {
-      branch.spans[swatch].first_choice(@ramps[swatch], preferred[swatch])
+    // This keeps every link. The preferred positions do, as do the spans' low ends and their high
+    // ends, and each opacity's first choice is the middle one of its three.
+    candidate: List<Position> = List.filled_by(preferred.size, ramp => {
+      branch.spans[ramp].first_choice(@ramps[ramp], preferred[ramp])
     })
 
     cost = @cost(candidate)
@@ -166,8 +220,8 @@ fn Span.first_choice(self, ramp: Ramp, preferred: Position) -> Position {
   @low + (cheapest else panic("a span isn't empty"))
 }
 
-// Splits the span of one of the combination's swatches. The half with the candidate comes last, so
-// that it's tried first. It takes the most used swatch, since settling that one settles the most.
+// Splits the span of one of the combination's ramps. The half with the candidate comes last, so
+// that it's tried first. It takes the most used ramp, since settling that one settles the most.
 fn Solver.halves(
   self,
   branch: Branch,
@@ -176,41 +230,69 @@ fn Solver.halves(
 ) -> List<Branch> {
   spans = branch.spans
   unsettled = @members[unmet].filter(id => spans[id].low < spans[id].high)
-  swatch = unsettled.max_by(id => @uses[id].size)
-    else panic("narrowing is exact once a combination's swatches are settled")
+  ramp = unsettled.max_by(id => @uses[id].size)
+    else panic("narrowing is exact once a combination's ramps are settled")
 
-  middle = (spans[swatch].low + spans[swatch].high) / 2
-  var darker = Branch { ..branch, split: swatch }, lighter = Branch { ..branch, split: swatch }
-  darker.spans[swatch].high = middle
-  lighter.spans[swatch].low = middle + 1
-  if candidate[swatch] <= middle { [lighter, darker] } else { [darker, lighter] }
+  middle = (spans[ramp].low + spans[ramp].high) / 2
+  var darker = Branch { ..branch, split: ramp }, lighter = Branch { ..branch, split: ramp }
+  darker.spans[ramp].high = middle
+  lighter.spans[ramp].low = middle + 1
+  if candidate[ramp] <= middle { [lighter, darker] } else { [darker, lighter] }
 }
 
-// Trims the spans until no watched combination rules out any of their ends. Returns false if one of
-// those combinations can't be met.
+// Trims the spans until no link or watched combination rules out any of their ends. Returns false
+// if one of those can't be met.
 fn Solver.narrow(self, edit branch: Branch, watched: Set<CombinationId>, edit work: Int) -> Bool {
   var to_visit = Set.of(watched.keys()[branch.watched_count..])
   branch.watched_count = watched.size
-  if branch.split.take() is some(swatch) { to_visit.extend(@uses[swatch]) }
+  if branch.split.take() is some(ramp) { to_visit.extend(@uses[ramp]) }
 
   edit spans = branch.spans
-  while not to_visit.is_empty() {
+  loop {
+    if not @narrow_by_links(edit spans, edit to_visit) { return false }
+    if to_visit.is_empty() { return true }
+
     for id in replace(edit to_visit, Set()) {
       if not watched.has(id) { continue }
 
       work += 1
-      for swatch in @members[id] {
-        trimmed = spans[swatch].trimmed(part => {
-          @could_meet_floor(id, each => if each == swatch { part } else { spans[each] })
+      for ramp in @members[id] {
+        trimmed = spans[ramp].trimmed(part => {
+          @could_meet_floor(id, each => if each == ramp { part } else { spans[each] })
         }) else return false
 
-        if trimmed != spans[swatch] { to_visit.extend(@uses[swatch]) }
-        spans[swatch] = trimmed
+        if trimmed != spans[ramp] { to_visit.extend(@uses[ramp]) }
+        spans[ramp] = trimmed
       }
     }
   }
+}
 
-  true
+// Adds the combinations of each span that it trims to `to_visit`. Returns false if one is emptied.
+fn Solver.narrow_by_links(self, edit spans: [Span], edit to_visit: Set<CombinationId>) -> Bool {
+  loop {
+    var trimmed = List<RampId>()
+    for link in @links {
+      low = spans[link.fainter].low + link.lead
+      if low > spans[link.stronger].high { return false }
+      if low > spans[link.stronger].low {
+        spans[link.stronger].low = low
+        trimmed.push(link.stronger)
+      }
+    }
+
+    for link in reverse @links {
+      high = spans[link.stronger].high - link.lead
+      if high < spans[link.fainter].low { return false }
+      if high < spans[link.fainter].high {
+        spans[link.fainter].high = high
+        trimmed.push(link.fainter)
+      }
+    }
+
+    if trimmed.is_empty() { return true }
+    for ramp in trimmed { to_visit.extend(@uses[ramp]) }
+  }
 }
 
 // Cuts the longest part that isn't possible from each end. Returns none if nothing is left.
@@ -236,11 +318,11 @@ fn first_step(last: Int, is_far_enough: fn(Int) -> Bool) -> Int {
   low
 }
 
-// If this is false, no shades within the spans meet the floor.
-fn Solver.could_meet_floor(self, id: CombinationId, span_of: fn(SwatchId) -> Span) -> Bool {
+// If this is false, no colors within the spans meet the floor.
+fn Solver.could_meet_floor(self, id: CombinationId, span_of: fn(RampId) -> Span) -> Bool {
   (text, background) = @combinations[id].paint_bounds(swatch => Bounds {
-    low: @ramps[swatch].shades[span_of(swatch).low].color,
-    high: @ramps[swatch].shades[span_of(swatch).high].color,
+    low: @color(swatch, ramp => span_of(ramp).low),
+    high: @color(swatch, ramp => span_of(ramp).high),
   })
 
   @curve.brightness(text.high).times_brighter(@curve.brightness(background.low)) >= @floors[id]
@@ -248,20 +330,22 @@ fn Solver.could_meet_floor(self, id: CombinationId, span_of: fn(SwatchId) -> Spa
 }
 
 fn Solver.meets_floor(self, id: CombinationId, positions: [Position]) -> Bool {
-  pixels = @paint(id, swatch => positions[swatch])
+  pixels = @combinations[id].paint(swatch => @color(swatch, ramp => positions[ramp]))
   @curve.ratio(pixels.text, pixels.background) >= @floors[id]
 }
 
-fn Solver.paint(self, id: CombinationId, position_of: fn(SwatchId) -> Position) -> Pixels {
-  @combinations[id].paint(swatch => @ramps[swatch].shades[position_of(swatch)].color)
+fn Solver.color(self, swatch: SwatchId, position_of: fn(RampId) -> Position) -> Color {
+  shade = @ramps[swatch].shades[position_of(swatch)].color
+  opacities = @opacity_ramps[swatch] else return shade
+  shade.with_alpha(@ramps[opacities].shades[position_of(opacities)].color.alpha())
 }
 
 // Returns the combinations that would fall below their floors if the swatches moved there.
 fn Solver.broken_by(self, candidate: [Position]) -> List<CombinationId> {
   var broken = Set<CombinationId>()
-  for swatch, position in candidate {
-    if position == @positions[swatch] { continue }
-    broken.extend(@uses[swatch].filter(id => not @meets_floor(id, candidate)))
+  for ramp, position in candidate {
+    if position == @positions[ramp] { continue }
+    broken.extend(@uses[ramp].filter(id => not @meets_floor(id, candidate)))
   }
 
   broken.keys()
@@ -269,10 +353,17 @@ fn Solver.broken_by(self, candidate: [Position]) -> List<CombinationId> {
 
 fn Solver.cost(self, positions: [Position]) -> Distance {
   var total: Distance = 0
-  for swatch, ramp in @ramps {
-    position = positions[swatch]
-    if position != ramp.original { total += ramp.shades[position].distance + cost_of_a_change }
+  for swatch, opacities in @opacity_ramps {
+    if not @is_changed(swatch, positions) { continue }
+
+    total += @ramps[swatch].shades[positions[swatch]].distance + cost_of_a_change
+    if opacities is some(ramp) { total += @ramps[ramp].shades[positions[ramp]].distance }
   }
 
   total
+}
+
+fn Solver.is_changed(self, swatch: SwatchId, positions: [Position]) -> Bool {
+  positions[swatch] != @ramps[swatch].original
+    or (@opacity_ramps[swatch] is some(ramp) and positions[ramp] != @ramps[ramp].original)
 }

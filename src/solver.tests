@@ -8,9 +8,9 @@ fn fix_first(
   max_distance: Distance = 25,
   effort: Effort = Effort {},
 ) -> (Outcome, Text) {
-  var solver = Solver(Theme { swatches, combinations }, max_distance, Curve(), effort)
+  var solver = Solver(Theme { swatches, combinations }, max_distance, 0, Curve(), effort)
   outcome = solver.fix(0)
-  (outcome, solver.shades().map(shade => "{shade.color}").join(" "))
+  (outcome, solver.palette().map(color => "{color}").join(" "))
 }
 
 test "a gray on white becomes the lightest gray that passes" {
