@@ -1,10 +1,11 @@
 // theme-contrast check THEME [--all]
-// theme-contrast repair THEME [--max-distance N] [--out FILE]
+// theme-contrast repair THEME [--max-distance N] [--max-opacity N] [--out FILE]
 import cli
 import io
 import system
 import ./contrast { Curve }
 import ./distance { Distance }
+import ./opacity { Points }
 import ./repair { Repair }
 import ./report
 import ./search
@@ -26,6 +27,7 @@ data CheckOptions {
 
 data RepairOptions {
   max_distance: MaxDistance = 25,  // how far a color may move, where black to white is 100
+  max_opacity: Points = 0,         // how many percentage points a color's opacity may move
   out: cli.File?,                  // save the repaired theme in this file
 }
 
@@ -33,7 +35,10 @@ type MaxDistance = Distance where it >= 0, "can't be negative"
 
 Command is cli.Cli
 CheckOptions is cli.Cli
-RepairOptions is cli.Cli { max_distance as "--max-distance N" }
+
+RepairOptions is cli.Cli {
+  max_distance as "--max-distance N", max_opacity as "--max-opacity N"
+}
 
 // The ways that a run can fail. Each one holds the message for the user.
 type Failure = bad_input(Text) | write_failed(Text)
@@ -91,13 +96,15 @@ fn run_check(file: cli.File, options: CheckOptions) -> u8 {
 }
 
 spec fn is_repair_of(repair: Repair, file: cli.File, options: RepairOptions) -> Bool {
-  repair.max_distance == options.max_distance and any read_theme(source) returned document {
-    identical(source, file) and document.theme == repair.before
-  }
+  repair.max_distance == options.max_distance
+    and repair.max_opacity == options.max_opacity
+    and any read_theme(source) returned document {
+      identical(source, file) and document.theme == repair.before
+    }
 }
 
 fn run_repair(file: cli.File, options: RepairOptions) -> u8 {
-  // What's saved and printed is a repair of the user's theme, within the user's distance.
+  // What's saved and printed is a repair of the user's theme, within the user's limits.
   claim before save_repair(repair, document, out, original) {
     identical(original, file)
       and document.theme == repair.before
@@ -116,7 +123,8 @@ fn run_repair(file: cli.File, options: RepairOptions) -> u8 {
 
   document = read_theme(file)
   curve = Curve()
-  proposal = search.propose(document.theme, options.max_distance, curve)
+  proposal =
+    search.propose(document.theme, options.max_distance, curve, max_opacity: options.max_opacity)
   if options.out is some(out) { save_repair(proposal.repair, document, out, original: file) }
   print(report.of_repair(proposal))
   exit_code(proposal.repair.after, curve)

@@ -1,6 +1,8 @@
 // Words what the commands print.
 import unicode { Align }
 import ./contrast { Curve }
+import ./distance { Move }
+import ./opacity
 import ./repair { Repair, Status }
 import ./search { Proposal }
 import ./theme { Theme }
@@ -39,15 +41,31 @@ pub fn of_repair(proposal: Proposal) -> Text {
 }
 
 fn changed_colors(repair: Repair) -> Text {
+  shows_opacity = repair.max_opacity > 0
   var rows = List<List<Text>>()
   for id, swatch in repair.before.swatches {
     proposed = repair.after.swatches[id].color
     if proposed != swatch.color {
-      rows.push([swatch.name, "{swatch.color}", "{proposed}", "{repair.moves[id].distance}"])
+      var row: List<Text> = [
+        swatch.name,
+        "{swatch.color}",
+        "{proposed}",
+        "{repair.moves[id].distance}",
+      ]
+      if shows_opacity { row.push(opacity_change(repair.moves[id])) }
+      rows.push(row)
     }
   }
 
-  section(["color", "from", "to", "distance"], number_columns: 1, rows: rows)
+  var columns: List<Str> = ["color", "from", "to", "distance"]
+  if shows_opacity { columns.push("opacity") }
+  section(columns, number_columns: if shows_opacity { 2 } else { 1 }, rows: rows)
+}
+
+fn opacity_change(move: Move) -> Text {
+  (start, end) = (move.start.alpha(), move.end.alpha())
+  sign = if end > start { "+" } else if end < start { "-" } else { "" }
+  "{sign}{opacity.points_between(start, end)}"
 }
 
 // Leaves out only the combinations that pass with the same ratio as before.
@@ -85,7 +103,7 @@ fn reasons_for_failures(proposal: Proposal) -> Text {
     if theme.passes(combination, proposal.repair.curve) { continue }
 
     reason: Text = match proposal.reasons[id] {
-      :impossible => "no shades within {proposal.repair.max_distance} fix it and spoil nothing else"
+      :impossible => "no {allowed_colors(proposal.repair)} fix it and spoil nothing else"
       :has_rivals => "it can be fixed, but only in place of another fix"
       :gave_up => "the search gave up, so a fix may exist"
     }
@@ -94,6 +112,11 @@ fn reasons_for_failures(proposal: Proposal) -> Text {
   }
 
   section(["control", "state", "why it still fails"], number_columns: 0, rows: rows)
+}
+
+fn allowed_colors(repair: Repair) -> Text {
+  shades = "shades within {repair.max_distance}"
+  if repair.max_opacity > 0 { "{shades} and opacities within {repair.max_opacity}" } else { shades }
 }
 
 fn verdict(theme: Theme, curve: Curve) -> Text {

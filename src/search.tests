@@ -273,6 +273,9 @@ fn expect_true_reasons(
   for combination in theme.combinations {
     reason: Text = if harmless.any(variant => variant.theme.passes(combination, curve)) {
       "it can be fixed, but only in place of another fix"
+    } else if max_opacity > 0 {
+      "no shades within {max_distance} and opacities within {max_opacity} fix it "
+        + "and spoil nothing else"
     } else {
       "no shades within {max_distance} fix it and spoil nothing else"
     }
