@@ -385,3 +385,27 @@ test "each distance is the real one, and within the limit" (seed: u64, limit: u8
     expect proposal.repair.moves[id].distance <= Distance(limit)
   }
 }
+
+// Makes a theme of one state, from its base, a tint on that, its text and an overlay.
+fn veiled_theme(layers: [Str], required: Ratio) -> Theme {
+  combination = Combination { ..text_on(2, 0, required), below_text: [1], above_text: [3] }
+  Theme { swatches: layers.map(free), combinations: [combination] }
+}
+
+// Returns the total of the distances and the points, counting 1 more for each changed color.
+fn cost_of_full_repair(theme: Theme, max_opacity: Points) -> Distance {
+  repair = propose(theme, 25, Curve(), max_opacity: max_opacity).repair
+  expect repair.after.failure_count(Curve()) == 0
+  repair.moves.filter(move => move.end != move.start).sum(move => {
+    steps = (Int(move.end.alpha()) - move.start.alpha()).abs()
+    move.distance + Distance(100 * steps).div(255, :up) + 1
+  })
+}
+
+test "the search doesn't lose its way among many opacities" {
+  theme = each(
+    veiled_theme(["#9dac88", "#7f81721a", "#bd821e", "#ffffff1f"], 1.52),
+    veiled_theme(["#28d2d0", "#ffffff2f", "#ffffffcc", "#b717fe0d"], 2.4),
+  )
+  expect cost_of_full_repair(theme, 25) <= cost_of_full_repair(theme, 0)
+}

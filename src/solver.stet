@@ -115,6 +115,8 @@ fn Link.new(rung: Rung, ramps: [Ramp], opacity_ramps: [RampId?]) -> Link {
   Link { fainter, stronger, lead: opacity.steps_to_cover(rung.gap) - head_start }
 }
 
+fn Solver.is_opacity(self, ramp: RampId) -> Bool { ramp >= @opacity_ramps.size }
+
 pub fn Solver.palette(self) -> List<Color> {
   List.filled_by(@opacity_ramps.size, swatch => @color(swatch, ramp => @positions[ramp]))
 }
@@ -221,7 +223,11 @@ fn Span.first_choice(self, ramp: Ramp, preferred: Position) -> Position {
 }
 
 // Splits the span of one of the combination's ramps. The half with the candidate comes last, so
-// that it's tried first. It takes the most used ramp, since settling that one settles the most.
+// that it's tried first.
+//
+// Among shades alone it takes the most used ramp, since settling that one settles the most. With
+// opacities there are too many to settle one by one, and some hardly matter, such as the shade of
+// a faint tint. So there it takes the one that leaves the pixels most in doubt.
 fn Solver.halves(
   self,
   branch: Branch,
@@ -230,15 +236,32 @@ fn Solver.halves(
 ) -> List<Branch> {
   spans = branch.spans
   unsettled = @members[unmet].filter(id => spans[id].low < spans[id].high)
-  ramp = unsettled.max_by(id => @uses[id].size)
-    else panic("narrowing is exact once a combination's ramps are settled")
+  has_opacities = unsettled.any(id => @is_opacity(id))
+  ramp = unsettled.max_by(id => if has_opacities {
+    @spread(unmet, id, spans)
+  } else {
+    @uses[id].size
+  }) else panic("narrowing is exact once a combination's ramps are settled")
 
-  middle = (spans[ramp].low + spans[ramp].high) / 2
+  middle = spans[ramp].middle()
   var darker = Branch { ..branch, split: ramp }, lighter = Branch { ..branch, split: ramp }
   darker.spans[ramp].high = middle
   lighter.spans[ramp].low = middle + 1
   if candidate[ramp] <= middle { [lighter, darker] } else { [darker, lighter] }
 }
+
+// Returns a measure of how much the combination's pixels vary along one ramp's span, with the
+// others at the middles of theirs.
+fn Solver.spread(self, id: CombinationId, varied: RampId, spans: [Span]) -> Int {
+  (text, background) = @paint_bounds(id, ramp => {
+    middle = spans[ramp].middle()
+    if ramp == varied { spans[ramp] } else { Span { low: middle, high: middle } }
+  })
+
+  @curve.ratio(text.low, text.high).units * @curve.ratio(background.low, background.high).units
+}
+
+fn Span.middle(self) -> Position { (@low + @high) / 2 }
 
 // Trims the spans until no link or watched combination rules out any of their ends. Returns false
 // if one of those can't be met.
@@ -320,13 +343,16 @@ fn first_step(last: Int, is_far_enough: fn(Int) -> Bool) -> Int {
 
 // If this is false, no colors within the spans meet the floor.
 fn Solver.could_meet_floor(self, id: CombinationId, span_of: fn(RampId) -> Span) -> Bool {
-  (text, background) = @combinations[id].paint_bounds(swatch => Bounds {
+  (text, background) = @paint_bounds(id, span_of)
+  @curve.brightness(text.high).times_brighter(@curve.brightness(background.low)) >= @floors[id]
+    or @curve.brightness(background.high).times_brighter(@curve.brightness(text.low)) >= @floors[id]
+}
+
+fn Solver.paint_bounds(self, id: CombinationId, span_of: fn(RampId) -> Span) -> (Bounds, Bounds) {
+  @combinations[id].paint_bounds(swatch => Bounds {
     low: @color(swatch, ramp => span_of(ramp).low),
     high: @color(swatch, ramp => span_of(ramp).high),
   })
-
-  @curve.brightness(text.high).times_brighter(@curve.brightness(background.low)) >= @floors[id]
-    or @curve.brightness(background.high).times_brighter(@curve.brightness(text.low)) >= @floors[id]
 }
 
 fn Solver.meets_floor(self, id: CombinationId, positions: [Position]) -> Bool {
