@@ -406,6 +406,8 @@ test "the search doesn't lose its way among many opacities" {
   theme = each(
     veiled_theme(["#9dac88", "#7f81721a", "#bd821e", "#ffffff1f"], 1.52),
     veiled_theme(["#28d2d0", "#ffffff2f", "#ffffffcc", "#b717fe0d"], 2.4),
+    veiled_theme(["#ffffff", "#0000001a", "#ffffff48", "#ffffff6e"], 1.13),
+    veiled_theme(["#a5c86c", "#ffffff6e", "#ffffffd3", "#66f82674"], 1.45),
   )
   expect cost_of_full_repair(theme, 25) <= cost_of_full_repair(theme, 0)
 }

@@ -127,9 +127,25 @@ pub fn Solver.fix(edit self, target: CombinationId) -> Outcome {
   earlier_floor = replace(edit @floors[target], @combinations[target].required)
   if @meets_floor(target, @positions) { return :solved }
 
-  outcome = @solve(@ramps.map(whole_span), preferred: @positions, watched: Set.of([target]))
+  outcome = @solve_for(target)
   if outcome is not :solved { @floors[target] = earlier_floor }
   outcome
+}
+
+// Shades alone are far quicker to search, so they're tried first. If they're enough, opacities only
+// move for a cheaper fix, and a search of them that runs out of effort loses nothing.
+fn Solver.solve_for(edit self, target: CombinationId) -> Outcome {
+  (start, whole, watched) = (@positions, @ramps.map(whole_span), Set.of([target]))
+  shades_alone = List.filled_by(@ramps.size, ramp => {
+    if @is_opacity(ramp) { held_at(start[ramp]) } else { whole[ramp] }
+  })
+
+  if shades_alone == whole or @solve(shades_alone, start, watched) is not :solved {
+    return @solve(whole, start, watched)
+  }
+
+  _ = @solve(whole, start, watched, cheaper_than: @cost(@positions))
+  :solved
 }
 
 // Returns what `fix` would, and leaves the solver as it was.
@@ -154,7 +170,7 @@ pub fn Solver.group_around(self, center: SwatchId) -> List<SwatchId> {
 // Chooses these swatches' colors afresh, with the others held still. Returns true if that made the
 // palette cheaper.
 pub fn Solver.improve(edit self, group: [SwatchId]) -> Bool {
-  var spans = @positions.map(position => Span { low: position, high: position })
+  var spans = @positions.map(held_at)
   for ramp in ramps_of(group, @opacity_ramps) { spans[ramp] = whole_span(@ramps[ramp]) }
 
   originals = @ramps.map(ramp => ramp.original)
@@ -162,6 +178,8 @@ pub fn Solver.improve(edit self, group: [SwatchId]) -> Bool {
 }
 
 fn whole_span(ramp: Ramp) -> Span { Span { low: 0, high: ramp.shades.size - 1 } }
+
+fn held_at(position: Position) -> Span { Span { low: position, high: position } }
 
 // Looks within the spans for positions that meet every floor, starting nearest to the preferred
 // ones, and adopts the cheapest that it finds.
@@ -254,8 +272,7 @@ fn Solver.halves(
 // others at the middles of theirs.
 fn Solver.spread(self, id: CombinationId, varied: RampId, spans: [Span]) -> Int {
   (text, background) = @paint_bounds(id, ramp => {
-    middle = spans[ramp].middle()
-    if ramp == varied { spans[ramp] } else { Span { low: middle, high: middle } }
+    if ramp == varied { spans[ramp] } else { held_at(spans[ramp].middle()) }
   })
 
   @curve.ratio(text.low, text.high).units * @curve.ratio(background.low, background.high).units
