@@ -70,15 +70,42 @@ pub spec fn Bounds.has(self, color: Color) -> Bool {
   }
 }
 
+spec fn Channel.mixed(self, top: Color, bottom: Color, alpha: Int) -> Int {
+  nearest_mix(@value_in(top), @value_in(bottom), alpha)
+}
+
 // Returns bounds on the pixel that shows when one of these colors covers one of `bottom`'s.
 pub fn Bounds.over(self, bottom: Bounds) -> Bounds {
+  claim result.low.alpha() == 255 and result.high.alpha() == 255
+  claim every channel: Channel {
+    channel.value_in(result.low) == min(
+      channel.mixed(@low, bottom.low, @low.alpha()),
+      channel.mixed(@low, bottom.low, @high.alpha()),
+    )
+  }
+
+  claim every channel: Channel {
+    channel.value_in(result.high) == max(
+      channel.mixed(@high, bottom.high, @low.alpha()),
+      channel.mixed(@high, bottom.high, @high.alpha()),
+    )
+  }
+
   (low, high) = (over(@low, bottom.low), over(@high, bottom.high))
   if @low.alpha() == @high.alpha() { return Bounds { low, high } }
 
   // More opacity may lighten one channel and darken another, but each one's extreme is at an end.
-  other_low = over(@low.with_alpha(@high.alpha()), bottom.low)
-  other_high = over(@high.with_alpha(@low.alpha()), bottom.high)
+  other_low = over(with_alpha(@low, @high.alpha()), bottom.low)
+  other_high = over(with_alpha(@high, @low.alpha()), bottom.high)
   Bounds { low: darkest(low, other_low), high: lightest(high, other_high) }
+}
+
+// Like `opaque`, this is only here for its claims.
+fn with_alpha(color: Color, alpha: u8) -> Color {
+  claim every channel: Channel { channel.value_in(result) == channel.value_in(color) }
+  claim result.alpha() == alpha
+
+  color.with_alpha(alpha)
 }
 
 fn darkest(a: Color, b: Color) -> Color {
@@ -94,6 +121,35 @@ fn lightest(a: Color, b: Color) -> Color {
 pub proof fn bounds_have_every_blend(tops: Bounds, bottoms: Bounds, top: Color, bottom: Color) {
   require tops.has(top) and bottoms.has(bottom)
   claim tops.over(bottoms).has(over(top, bottom))
+
+  (faintest, strongest) = (tops.low.alpha(), tops.high.alpha())
+  prove every channel: Channel {
+    channel.value_in(tops.over(bottoms).low)
+      <= channel.value_in(over(top, bottom))
+      <= channel.value_in(tops.over(bottoms).high)
+  } by {
+    (low, value, high) =
+      (channel.value_in(tops.low), channel.value_in(top), channel.value_in(tops.high))
+    (low_under, under, high_under) =
+      (channel.value_in(bottoms.low), channel.value_in(bottom), channel.value_in(bottoms.high))
+    mix_lies_between(low, low_under, faintest, top.alpha(), strongest)
+    mix_lies_between(high, high_under, faintest, top.alpha(), strongest)
+    mix_never_falls(low, low_under, value, under, top.alpha())
+    mix_never_falls(value, under, high, high_under, top.alpha())
+  }
+}
+
+proof fn mix_lies_between(top: Int, bottom: Int, faintest: Int, alpha: Int, strongest: Int) {
+  require faintest <= alpha <= strongest
+
+  spec one_end = nearest_mix(top, bottom, faintest)
+  spec other_end = nearest_mix(top, bottom, strongest)
+  claim min(one_end, other_end) <= nearest_mix(top, bottom, alpha) <= max(one_end, other_end)
+}
+
+proof fn mix_never_falls(top: Int, bottom: Int, lighter_top: Int, lighter_bottom: Int, alpha: u8) {
+  require top <= lighter_top and bottom <= lighter_bottom
+  claim nearest_mix(top, bottom, alpha) <= nearest_mix(lighter_top, lighter_bottom, alpha)
 }
 
 spec fn is_no_darker(color: Color, than: Color) -> Bool {

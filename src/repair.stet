@@ -41,7 +41,12 @@ pub type Repair {
 
   // **Every ladder holds.**
   claim every rung in @before.rungs {
-    are_apart(@after.swatches[rung.fainter].color, @after.swatches[rung.stronger].color, rung.gap)
+    max(rung.fainter, rung.stronger) < @after.swatches.size
+      and are_apart(
+        @after.swatches[rung.fainter].color,
+        @after.swatches[rung.stronger].color,
+        rung.gap,
+      )
   }
 
   // **A passing combination never comes to fail.**
@@ -107,7 +112,8 @@ pub fn Repair.checked(
   }
 
   spec are_ladders_kept = every rung in before.rungs {
-    are_apart(moves[rung.fainter].end, moves[rung.stronger].end, rung.gap)
+    max(rung.fainter, rung.stronger) < moves.size
+      and are_apart(moves[rung.fainter].end, moves[rung.stronger].end, rung.gap)
   }
 
   claim if recolored(before, moves) returns proposed {
@@ -125,7 +131,9 @@ pub fn Repair.checked(
   }
 
   after = recolored(before, moves)
-  if not before.rungs.all(rung => rung.holds(after.swatches)) { return none }
+  for rung in before.rungs {
+    if not rung.holds(after.swatches) { return none }
+  }
 
   for combination in before.combinations {
     if after.ratio(combination, curve) < ratio_to_keep(before, combination, curve) { return none }

@@ -140,7 +140,7 @@ fn Solver.solve_for(edit self, target: CombinationId) -> Outcome {
     if @is_opacity(ramp) { held_at(start[ramp]) } else { whole[ramp] }
   })
 
-  if shades_alone == whole or @solve(shades_alone, start, watched) is not :solved {
+  if shades_alone == whole or @solve(shades_alone, start, copy watched) is not :solved {
     return @solve(whole, start, watched)
   }
 

@@ -145,6 +145,11 @@ fn Ladder.rungs(self, place: Str, swatches: [Swatch], ids: Map<Text, SwatchId>) 
     Rung { fainter: members[at], stronger: members[at + 1], gap: @gap }
   })
 
+  prove every at in 1..@colors.size {
+    is_named(swatches, rungs[at - 1].fainter, @colors[at - 1])
+      and is_named(swatches, rungs[at - 1].stronger, @colors[at])
+  }
+
   for rung in rungs { check_holds(rung, swatches, place) }
   rungs
 }
