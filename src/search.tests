@@ -376,6 +376,29 @@ test "a repair that has no ratio or distance to spare is found" (seed: u64) {
   expect propose(theme, max_distance, curve).repair.after.failure_count(curve) == 0
 }
 
+// No list of every palette could go this far, so this plants one, with no ratio or gap to spare.
+test "a fix among distant shades and opacities is never called impossible" (seed: u64) {
+  curve = Curve()
+  var rng = random.new(seed), theme = faint_theme(edit rng), planted = copy theme
+  for edit swatch in planted.swatches[..3] {
+    choices = colors_within(swatch.color, 25, 25, curve)
+    swatch.color = choices[rng.below(choices.size)].color
+  }
+
+  for edit combination in theme.combinations {
+    combination.required = planted.ratio(combination, curve)
+  }
+
+  for (fainter, stronger) in [(0, 1), (1, 2), (2, 0)] {
+    rung = Rung { fainter, stronger, gap: 0 }
+    gap = min(actual_gap(theme, rung), actual_gap(planted, rung))
+    if gap >= 0 { theme.rungs.push(Rung { ..rung, gap }) }
+  }
+
+  effort = Effort { to_find: 5000, to_improve: 0 }
+  expect not propose(theme, 25, curve, effort, 25).reasons.values().has(:impossible)
+}
+
 test "each distance is the real one, and within the limit" (seed: u64, limit: u8) {
   (theme, curve) = (tight_theme(seed), Curve())
   proposal = propose(theme, Distance(limit), curve)

@@ -64,6 +64,10 @@ def distance(one, other):
     return math.ceil(10_000 * math.dist(oklab(one), oklab(other))) / 100
 
 
+def points(one, other):
+    return math.ceil(10_000 * abs(other[3] - one[3]) / 255) / 100
+
+
 def hex_color(channels):
     return "#" + bytes(channels[:3] if channels[3:] == [255] else channels).hex()
 
@@ -125,7 +129,7 @@ def failing(states, colors):
 def judge_check(colors, states):
     code, [rows], verdict = run("check", "theme.json", "--all")
     failure_count = len(failing(states, colors))
-    assert failure_count > 500 and code == 1
+    assert failure_count > len(states) // 4 and code == 1
     assert verdict == f"Failing combinations: {failure_count} of {len(states)}", verdict
     expect_rows(rows, [
         ["pass" if passes(state, colors) else "FAIL", "all", name]
@@ -145,8 +149,25 @@ def repair_rows(states, colors, repaired):
             yield ["pass" if passes(state, colors) else "fixed"] + cells
 
 
-def judge_repair(colors, locked, states):
-    code, tables, verdict = run("repair", "theme.json", "--out", "new.json")
+def color_row(name, old, new, max_opacity):
+    row = [name, hex_color(old), hex_color(new), f"{distance(old, new):.2f}"]
+    sign = "+" if new[3] > old[3] else "-" if new[3] < old[3] else ""
+    return row + [f"{sign}{points(old, new):.2f}"] if max_opacity else row
+
+
+def judge_opacities(colors, repaired, ladders, max_opacity):
+    for name, old in colors.items():
+        new = repaired[name]
+        assert points(old, new) <= max_opacity
+        assert new[3] == old[3] or (0 < old[3] < 255 and 0 < new[3] < 255)
+    for ladder in ladders:
+        alphas = [repaired[name][3] for name in ladder["colors"]]
+        assert all(100 * (b - a) >= 255 * ladder["gap"] for a, b in zip(alphas, alphas[1:]))
+
+
+def judge_repair(colors, locked, states, ladders, max_opacity):
+    options = ["--max-opacity", str(max_opacity)] if max_opacity else []
+    code, tables, verdict = run("repair", "theme.json", "--out", "new.json", *options)
     with open("new.json") as file:
         saved = json.load(file)
     repaired = {
@@ -155,7 +176,8 @@ def judge_repair(colors, locked, states):
 
     assert saved["locked"] == locked and saved["controls"] == {"all": states}
     assert all(repaired[name] == colors[name] for name in locked)
-    assert all(repaired[name][3] == colors[name][3] for name in colors)
+    assert saved.get("ladders") == ladders
+    judge_opacities(colors, repaired, ladders or [], max_opacity)
     assert all(distance(colors[name], repaired[name]) <= 25 for name in colors)
     for state in states.values():
         assert rounded_ratio(state, repaired) >= min(rounded_ratio(state, colors), state["ratio"])
@@ -168,7 +190,7 @@ def judge_repair(colors, locked, states):
         f"{len(failing(states, colors))} before"
     ), verdict
     expect_rows(tables[0], [
-        [name, hex_color(old), hex_color(repaired[name]), f"{distance(old, repaired[name]):.2f}"]
+        color_row(name, old, repaired[name], max_opacity)
         for name, old in colors.items()
         if repaired[name] != old
     ])
@@ -178,11 +200,12 @@ def judge_repair(colors, locked, states):
     return reasons
 
 
-def judge(colors, locked, states):
+def judge(colors, locked, states, ladders=None, max_opacity=0):
     """Judges both commands, and returns the reason given for each state that's left failing."""
     written = {name: "#" + bytes(color).hex() for name, color in colors.items()}
+    theme = {"colors": written, "locked": locked, "controls": {"all": states}}
     with open("theme.json", "w") as file:
-        json.dump({"colors": written, "locked": locked, "controls": {"all": states}}, file)
+        json.dump(theme | ({"ladders": ladders} if ladders else {}), file)
 
     judge_check(colors, states)
-    return judge_repair(colors, locked, states)
+    return judge_repair(colors, locked, states, ladders, max_opacity)
