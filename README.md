@@ -25,11 +25,22 @@ light for a button, and darkening it alone would ruin a menu. So `repair` darken
 
     Failing combinations: 0 of 4 after the repair, 1 before
 
-A repair only makes colors darker or lighter. `--max-distance N` says how far each may move, where
+A repair makes colors darker or lighter. `--max-distance N` says how far each may move, where
 black to white is 100, and is 25 by default. `--out FILE` saves the repaired theme.
 
-For each failure that's left, `repair` says that no shades fix it, that the search gave up, or that it
-can be fixed only in place of another fix. To choose that one, put it first in the file.
+`--max-opacity N` also lets an unlocked, translucent color's opacity move up or down by N percentage
+points. N is from 0 to 100, with up to two decimal places, and is 0 by default. Here the placeholder
+needs more opacity, and a ladder takes the dim text up with it:
+
+    tmp/main repair examples/ladder.json --max-opacity 25
+
+    color        from       to         distance  opacity
+    placeholder  #00000066  #00000089      0.00   +13.73
+    dim          #00000090  #00000097      0.00    +2.75
+
+For each failure that's left, `repair` says that nothing within your limits fixes it, that the search
+gave up, or that it can be fixed only in place of another fix. To choose that one, put it first in
+the file.
 
 The exit code is 0 if everything passes (for `repair`, with the new colors), 1 if something fails, 2
 for a bad theme or command line, and 3 if the output couldn't be written.
@@ -49,6 +60,9 @@ for a bad theme or command line, and 3 if the output couldn't be written.
 ```
 - `colors` are written as in CSS, so in `#rrggbbaa` the opacity comes last.
 - `locked` is optional, and names the colors that mustn't change.
+- `ladders` is optional, as in `[{"colors": ["placeholder", "dim", "fg"], "gap": 5}]`. Each color
+  must be at least `gap` points more opaque than the one before it, in your theme and in its repair.
+  `gap` is from 0 to 100, with up to two decimal places. Any color may be in any number of ladders.
 - `background` lists a state's layers below the text, from the bottom up. The first must be opaque.
 - `overlay` is optional, and lists the layers above the text in the same way.
 - `ratio` is the required contrast, from 1 to 21, with up to three decimal places.
@@ -56,9 +70,10 @@ for a bad theme or command line, and 3 if the output couldn't be written.
 ## How sure it is
 **Proved**
 - Once its JSON is parsed, a theme has the file's colors and locks, and each of its states, with
-  that state's layers and ratio.
-- Saving hands the JSON writer the file's own locks and controls, and each color that the repair left
-  alone as it was written. That a changed color's text has the new value is checked on every save.
+  that state's layers and ratio. It has each pair of neighbors in a ladder too, with their gap.
+- Saving hands the JSON writer the file's own locks, ladders and controls, and each color that the
+  repair left alone as it was written. That a changed color's text has the new value is checked on
+  every save.
 - A combination's two pixels are its layers blended from the bottom up, with and without the text,
   and with each blend rounded to the nearest whole channel values.
 - A ratio is never rounded up. A combination passes only if its two pixels reach the required ratio,
@@ -66,12 +81,15 @@ for a bad theme or command line, and 3 if the output couldn't be written.
   The pixels themselves are rounded, so a blend worked out without rounding may have a lower ratio.
 - A repair counts a combination as fixed exactly when it failed, and passes with the new colors.
 - The repair that's passed on to be saved or reported is of the theme that was read, and was checked
-  against your `--max-distance`. Both get the same colors.
+  against your `--max-distance` and `--max-opacity`. Both get the same colors.
 - A file is only written by `repair`, after a check has said that it isn't the theme you supplied.
   That this check sees through links is only tested, and it can't see one that's made after it.
 
 **Checked on every repair,** with the whole channel values that it proposes
-- No locked color changes, and no color's opacity does.
+- No locked color changes.
+- No opacity moves by more than `--max-opacity`. An opaque or fully transparent color's doesn't move,
+  and no other color becomes opaque or fully transparent.
+- Every ladder holds.
 - No color moves by more than `--max-distance`, as measured afresh from its old value to its new one.
 - No passing combination comes to fail, and no failing one gets a lower ratio, to three places.
 
@@ -82,15 +100,19 @@ broke a rule, the program would stop before it printed or saved anything.
 **Only tested**
 - The bounds from `pow`, for every channel value against exact arithmetic, and the formulas for
   brightness and distance.
-- The JSON text, the refusal of a bad theme, the reports' text and the exit codes. A model in Python
-  judges each printed and saved value, on themes of 2,000 combinations with overlays and translucent
-  text.
-- That a changed color's opacity is saved as it was written, and not just to the nearest 255th.
+- The JSON text, the refusal of a bad theme or ladder, the reports' text and the exit codes. A model
+  in Python judges each printed and saved value, on themes of 2,000 combinations with overlays and
+  translucent text, and on a light and a dark desktop theme with ladders.
+- That a changed color's opacity is saved as it was written if it didn't move, and not just to the
+  nearest 255th, and that a new one has three places.
 - The search, and so its reason for each failure that's left. On small themes, its fixes and reasons
   are those that trying every mix gives, and a lone failure gets the smallest change. That's tried
-  with three free colors at a distance of 1, two at 5, and one at 25 and 100. With several failures,
-  its changes may not be the smallest. It limits its work on each, and says so if it gives up.
-  One fact that it rests on is proved: lightening a layer never darkens a channel of a pixel.
+  with three free colors at a distance of 1, two at 5, and one at 25 and 100. With ladders, it's
+  tried on three opacities at 2 points, two at 7.5 and one at 100, and on small moves of both kinds.
+  With several failures, or one whose many layers can all move, its changes may not be the smallest.
+  It limits its work on each, and says so if it gives up. Two facts that it rests on are proved:
+  lightening a layer never darkens a channel of a pixel, and its bounds on a single blend hold for
+  every color and opacity in their ranges.
 
 `stet prove` checks the proofs, and `stet test --scripts` runs the tests, apart from slow/tangled.py.
 The Python ones need python3.
@@ -99,3 +121,6 @@ A light theme of 200 colors and 2,000 combinations is repaired in about a second
 and 20,000 in half a minute. The smaller size takes a minute if many overlays tie its colors
 together. If most of its requirements can't be met, it can take three minutes, or ten with those
 overlays, and the search gives up on many of them.
+
+With `--max-opacity 25`, a desktop theme of 25 colors and 90 combinations takes a second or two at
+most. Large themes that can be repaired take about three times as long as without it.
