@@ -5,7 +5,8 @@ None. The owner has settled the earlier ones, and their answers are under "Other
 
 ## Rules that must always hold
 1. A locked color never changes, and is saved as it was written.
-2. A repair never makes a passing combination fail, or lowers a failing one's printed ratio.
+2. A repair never makes a passing combination fail, or lowers a failing one's printed ratio. That
+   goes for the controls that `--only` leaves out too.
 3. A ratio just below its threshold is never rounded up into a pass, or printed as if it were one.
 4. What a repair calls fixed does pass with the whole channel values that it prints and saves.
 5. A repair changes only colors, and none by more than the allowed distance.
@@ -15,6 +16,8 @@ None. The owner has settled the earlier ones, and their answers are under "Other
 8. No opacity moves by more than I allowed, and a locked, opaque or fully transparent color's never
    moves. Any other stays from 1/255 to 254/255.
 9. Every ladder holds in the colors that a repair prints and saves.
+10. Naming every control gives the same report, saved theme and exit code as naming none.
+11. If the named controls already pass, a repair changes no color.
 
 ## Other rules
 - Layers are blended as an 8-bit sRGB compositor does it: bottom first, with each result rounded to
@@ -22,9 +25,16 @@ None. The owner has settled the earlier ones, and their answers are under "Other
   `rgba(51, 51, 51, 0.81)` on white passes 7 with 7.004, though with no rounding it has 6.922.
 - A color's shades are its mixes with any number of 255ths of black or of white, so it keeps its hue
   and a gray stays gray.
-- A repair fixes what it can and lists the rest. If two fixes rule each other out, the one that comes
-  first in the file wins. But one that the search gives up on loses its place, and is tried once more
-  after the rest.
+- A repair fixes what it can of the named controls, and lists the rest of their failures. If two
+  fixes rule each other out, the one that comes first in the file wins. But one that the search gives
+  up on loses its place, and is tried once more after the rest.
+- With `--only`, a repair may also change a color that no named control uses, to keep another control
+  or a ladder from being spoiled. Another control's failure may be fixed by chance, which the report
+  doesn't mention, and is never the rival of a named control's fix.
+- The order of the names after `--only` doesn't matter, and neither does naming one twice. The option
+  takes the next argument as a name, even if it starts with a dash.
+- A bad theme is refused before the names are looked at, wherever its mistake is. Then every name
+  that isn't a control's is given in one message, and nothing is printed or saved.
 - A failing ratio is "no worse" if it's no lower to three places, so a fall from 3.9859 to 3.9851
   doesn't count.
 - The work on each failure has a limit, and a whole repair's has none.
