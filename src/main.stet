@@ -1,13 +1,15 @@
-// theme-contrast check THEME [--all]
+// theme-contrast check THEME [--only CONTROL]... [--all]
 // theme-contrast repair THEME [--max-distance N] [--max-opacity N] [--out FILE]
 import cli
 import io
+import json
 import system
 import ./contrast { Curve }
 import ./distance { Distance }
 import ./opacity { Points }
 import ./repair { Repair }
 import ./report
+import ./scope { Scope }
 import ./search
 import ./theme { Theme }
 import ./theme_file { Document }
@@ -22,7 +24,8 @@ type Command =
   | repair(theme: cli.File, RepairOptions)  // propose nearby colors that fix them
 
 data CheckOptions {
-  all: Bool,  // list the passing combinations too
+  only: List<cli.AnyText>,  // check just this control, and any others that are named
+  all: Bool,                // list the passing combinations too
 }
 
 data RepairOptions {
@@ -34,7 +37,7 @@ data RepairOptions {
 type MaxDistance = Distance where it >= 0, "can't be negative"
 
 Command is cli.Cli
-CheckOptions is cli.Cli
+CheckOptions is cli.Cli { only as "--only CONTROL" }
 
 RepairOptions is cli.Cli {
   max_distance as "--max-distance N", max_opacity as "--max-opacity N"
@@ -46,6 +49,20 @@ type Failure = bad_input(Text) | write_failed(Text)
 fn read_theme(file: cli.File) -> Document {
   source = io.read(file.path()) catch e { fail Failure.bad_input(e.unquoted()) }
   theme_file.decode(source) catch e { fail Failure.bad_input("{file}: {e.message}") }
+}
+
+// An argument comes with a few characters escaped, and a theme's names don't.
+fn control_name(argument: cli.AnyText) -> Text {
+  system.raw_name_bytes(argument.text()).into_text()
+    else fail Failure.bad_input("--only: {json.quote(argument.text())} isn't UTF-8")
+}
+
+fn find_scope(theme: Theme, only: [cli.AnyText]) -> Scope {
+  names = only.map(control_name)
+  Scope(theme, names) catch unknown {
+    quoted = unknown.names.map(json.quote).join(" or ")
+    fail Failure.bad_input("--only: there's no control named {quoted}")
+  }
 }
 
 fn save_repair(repair: Repair, document: Document, out: cli.File, original: cli.File) {
@@ -89,7 +106,8 @@ fn exit_code(theme: Theme, curve: Curve) -> u8 {
 fn run_check(file: cli.File, options: CheckOptions) -> u8 {
   claim never uses files except [files.read]
 
-  theme = read_theme(file).theme
+  whole = read_theme(file).theme
+  theme = find_scope(whole, options.only).narrow(whole)
   curve = Curve()
   print(report.of_check(theme, curve, options.all))
   exit_code(theme, curve)

@@ -433,3 +433,86 @@ test "both commands refuse a ladder that's broken already" with scenarios {
     }
   })
 }
+
+const three_controls: Str = embed "../examples/controls.json"
+
+fn with_three_controls(scene: fn()) {
+  scenarios.run(main, autostart: false, files: [("theme.json", three_controls)], scene)
+}
+
+test "check --only lists and counts just that control" with scenarios {
+  stdout = """
+    result  control  state   text     background  ratio  needs
+    FAIL    link     normal  #3584e4  #ffffff     3.768  4.500
+
+    Failing combinations: 1 of 1
+
+    """
+  with_three_controls(() => {
+    expect run_command("check theme.json --only link") == CommandResult { exit_code: 1, stdout }
+    expect run_command("check theme.json --only link --all")
+      == CommandResult { exit_code: 1, stdout }
+  })
+}
+
+test "check exits with 0 if the named control passes, though another fails" with scenarios {
+  with_tool(() => {
+    expect run_command("check theme.json --only menu")
+      == CommandResult { stdout: "Failing combinations: 0 of 2\n" }
+  })
+}
+
+test "check keeps the file's order, however the controls are named" with scenarios {
+  stdout = """
+    result  control  state   text     background  ratio  needs
+    FAIL    link     normal  #3584e4  #ffffff     3.768  4.500
+    FAIL    entry    empty   #999999  #ffffff     2.849  4.500
+
+    Failing combinations: 2 of 2
+
+    """
+  with_three_controls(() => {
+    expect run_command("check theme.json --only entry --only link --only entry")
+      == CommandResult { exit_code: 1, stdout }
+    expect run_command("check theme.json --all --only link --only entry --only button")
+      == run_command("check theme.json --all")
+  })
+}
+
+test "a control can be named whatever it's called" with scenarios {
+  name = each("", "-x", "--all", "a,b", " tool bar ", "é")
+  with_three_controls(() => {
+    write_file("theme.json", three_controls.replace(`"entry"`, json.quote(name)))
+    checked = run_command("check theme.json --only '{name}'")
+    expect checked.exit_code == 1
+      and checked.stdout.ends_with("4.500\n\nFailing combinations: 1 of 1\n")
+  })
+}
+
+test "a name that isn't exactly a control's is refused" with scenarios {
+  name = each("Link", "lin", "link ", "", "gray", "flat", "link,entry")
+  stderr = "theme-contrast: --only: there's no control named \"{name}\"\n"
+  with_three_controls(() => {
+    expect run_command("check theme.json --only button --only '{name}'")
+      == CommandResult { exit_code: 2, stderr }
+  })
+}
+
+test "each unknown name is given once, whatever their order" with scenarios {
+  stderr = "theme-contrast: --only: there's no control named \"menu\" or \"tab\"\n"
+  with_three_controls(() => {
+    expect run_command("check theme.json --only tab --only link --only menu --only tab")
+      == CommandResult { exit_code: 2, stderr }
+  })
+}
+
+test "a mistake in a control that isn't named is still refused" with scenarios {
+  stderr =
+    `theme-contrast: theme.json: "controls.entry.empty": there's no color named "ghost"` + "\n"
+  with_three_controls(() => {
+    write_file("theme.json", three_controls.replace(`"text": "hint"`, `"text": "ghost"`))
+    for name in ["button", "unknown"] {
+      expect run_command("check theme.json --only {name}") == CommandResult { exit_code: 2, stderr }
+    }
+  })
+}

@@ -25,6 +25,13 @@ expect_text out 'FAIL    button   raised  #767676  #f0f0f0     3.985  4.500'
 expect_exit 2 "$PROGRAM" check missing
 expect_text err 'no such file or folder'
 
+# In an argument, the byte 0xff is escaped as U+10FEFF. Only that character itself names the control.
+name=$(printf '\364\217\273\277')
+sed "s/\"menu\": {/\"$name\": {/" theme.json > renamed.json
+expect_exit 0 "$PROGRAM" check renamed.json --only "$name"
+expect_exit 2 "$PROGRAM" check renamed.json --only "$(printf '\377')"
+expect_text err '\x{ff}'
+
 expect_exit 0 "$PROGRAM" --help
 expect_text out usage
 

@@ -1,0 +1,45 @@
+// The controls that a command works on.
+import ./theme { Combination, Theme }
+
+// It holds the controls that are left out, so naming them all gives the same value as naming none.
+pub type Scope { left_out: Set<Text> }
+
+pub data UnknownControls { names: List<Text> }
+
+pub fn Scope.whole() -> Scope { Scope { left_out: Set() } }
+
+// Covers the named controls, or every control if there are no names.
+pub fn Scope.new(theme: Theme, names: [Text]) -> Scope {
+  claim succeeds == every name in names {
+    any combination in theme.combinations { combination.control == name }
+  }
+
+  claim if succeeds {
+    every combination in theme.combinations {
+      result.covers(combination) == (names.is_empty() or names.has(combination.control))
+    }
+  }
+
+  // **Naming every control is the same as naming none.**
+  spec names_all = every combination in theme.combinations { names.has(combination.control) }
+  claim if succeeds and (names.is_empty() or names_all) { identical(result, Scope.whole()) }
+
+  if names.is_empty() { return Scope.whole() }
+
+  controls = Set.of(theme.combinations.map(combination => combination.control))
+  named = Set.of(names)
+  unknown = named.difference(controls)
+  if not unknown.is_empty() { fail UnknownControls { names: unknown.keys().sorted() } }
+
+  Scope { left_out: controls.difference(named) }
+}
+
+pub fn Scope.covers(self, combination: Combination) -> Bool {
+  not @left_out.has(combination.control)
+}
+
+// Returns the theme with only the combinations that are covered.
+pub fn Scope.narrow(self, take theme: Theme) -> Theme {
+  theme.combinations.retain(combination => @covers(combination))
+  theme
+}
