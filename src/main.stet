@@ -1,5 +1,5 @@
 // theme-contrast check THEME [--only CONTROL]... [--all]
-// theme-contrast repair THEME [--max-distance N] [--max-opacity N] [--out FILE]
+// theme-contrast repair THEME [--only CONTROL]... [--max-distance N] [--max-opacity N] [--out FILE]
 import cli
 import io
 import json
@@ -29,6 +29,7 @@ data CheckOptions {
 }
 
 data RepairOptions {
+  only: List<cli.AnyText>,         // fix just this control, and any others that are named
   max_distance: MaxDistance = 25,  // how far a color may move, where black to white is 100
   max_opacity: Points = 0,         // how many percentage points a color's opacity may move
   out: cli.File?,                  // save the repaired theme in this file
@@ -40,7 +41,7 @@ Command is cli.Cli
 CheckOptions is cli.Cli { only as "--only CONTROL" }
 
 RepairOptions is cli.Cli {
-  max_distance as "--max-distance N", max_opacity as "--max-opacity N"
+  only as "--only CONTROL", max_distance as "--max-distance N", max_opacity as "--max-opacity N"
 }
 
 // The ways that a run can fail. Each one holds the message for the user.
@@ -140,12 +141,18 @@ fn run_repair(file: cli.File, options: RepairOptions) -> u8 {
   }
 
   document = read_theme(file)
+  scope = find_scope(document.theme, options.only)
   curve = Curve()
-  proposal =
-    search.propose(document.theme, options.max_distance, curve, max_opacity: options.max_opacity)
+  proposal = search.propose(
+    document.theme,
+    options.max_distance,
+    curve,
+    max_opacity: options.max_opacity,
+    scope: scope,
+  )
   if options.out is some(out) { save_repair(proposal.repair, document, out, original: file) }
   print(report.of_repair(proposal))
-  exit_code(proposal.repair.after, curve)
+  exit_code(scope.narrow(proposal.repair.after), curve)
 }
 
 fn run(command: Command) -> u8 {

@@ -4,6 +4,7 @@ import ./contrast { Curve }
 import ./distance { Move }
 import ./opacity
 import ./repair { Repair, Status }
+import ./scope { Scope }
 import ./search { Proposal }
 import ./theme { Theme }
 
@@ -30,14 +31,14 @@ pub fn of_check(theme: Theme, curve: Curve, lists_all: Bool) -> Text {
   section(columns, number_columns: 2, rows: rows) + verdict(theme, curve) + "\n"
 }
 
-// Lists the new colors, and what they do to the combinations.
+// Lists all the new colors, and what they do to the combinations in the scope.
 pub fn of_repair(proposal: Proposal) -> Text {
-  repair = proposal.repair
+  (repair, scope) = (proposal.repair, proposal.scope)
   changed_colors(repair)
-    + affected_combinations(repair)
+    + affected_combinations(repair, scope)
     + reasons_for_failures(proposal)
-    + "{verdict(repair.after, repair.curve)} after the repair, "
-    + "{repair.before.failure_count(repair.curve)} before\n"
+    + "{verdict(scope.narrow(repair.after), repair.curve)} after the repair, "
+    + "{scope.narrow(repair.before).failure_count(repair.curve)} before\n"
 }
 
 fn changed_colors(repair: Repair) -> Text {
@@ -68,10 +69,10 @@ fn opacity_change(move: Move) -> Text {
   "{sign}{opacity.points_between(start, end)}"
 }
 
-// Leaves out only the combinations that pass with the same ratio as before.
-fn affected_combinations(repair: Repair) -> Text {
+// Of the scope's combinations, this leaves out only those that pass with the same ratio as before.
+fn affected_combinations(repair: Repair, scope: Scope) -> Text {
   var rows = List<List<Text>>()
-  for combination in repair.before.combinations {
+  for combination in scope.narrow(repair.before).combinations {
     before = repair.before.ratio(combination, repair.curve)
     after = repair.after.ratio(combination, repair.curve)
     status = repair.status(combination)
@@ -100,6 +101,7 @@ fn reasons_for_failures(proposal: Proposal) -> Text {
   theme = proposal.repair.after
   var rows = List<List<Text>>()
   for id, combination in theme.combinations {
+    if not proposal.scope.covers(combination) { continue }
     if theme.passes(combination, proposal.repair.curve) { continue }
 
     reason: Text = match proposal.reasons[id] {

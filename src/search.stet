@@ -1,8 +1,10 @@
-// Proposes a repair for a whole theme.
+// Proposes a repair that fixes the failures in a scope, and spoils nothing in the whole theme.
+import colors { Color }
 import ./contrast { Curve }
 import ./distance { Distance, Move }
 import ./opacity { Points }
 import ./repair { Repair }
+import ./scope { Scope }
 import ./solver { CombinationId, Effort, Outcome, Solver }
 import ./theme { Theme }
 
@@ -13,7 +15,8 @@ pub type Reason =
 
 pub data Proposal {
   repair: Repair,
-  reasons: Map<CombinationId, Reason>,  // For each combination that still fails.
+  scope: Scope,
+  reasons: Map<CombinationId, Reason>,  // For each combination in the scope that still fails.
 }
 
 pub fn propose(
@@ -22,13 +25,48 @@ pub fn propose(
   curve: Curve,
   effort: Effort = Effort {},
   max_opacity: Points = 0,
+  scope: Scope = Scope.whole(),
 ) -> Proposal {
   claim result.repair.before == theme and result.repair.curve == curve
   claim result.repair.max_distance == max_distance and result.repair.max_opacity == max_opacity
+  claim identical(result.scope, scope)
 
-  var solver = Solver(theme, max_distance, max_opacity, curve, effort)
+  // **If the named controls already pass, no color changes.**
+  spec has_nothing_to_fix = every combination in theme.combinations {
+    if scope.covers(combination) { theme.passes(combination, curve) }
+  }
+
+  claim if has_nothing_to_fix { result.repair.after.swatches == theme.swatches }
+
+  var targets = List<CombinationId>()
+  for id, combination in theme.combinations {
+    if scope.covers(combination) and not theme.passes(combination, curve) { targets.push(id) }
+  }
+
+  (palette, gave_up_on) = if targets.is_empty() {
+    (theme.swatches.map(swatch => swatch.color), Set<CombinationId>())
+  } else {
+    fix_in_order(
+      Solver(theme, max_distance, max_opacity, curve, effort),
+      targets,
+      theme.swatches.size,
+    )
+  }
+
+  moves = List.filled_by(palette.size, id => Move(theme.swatches[id].color, palette[id], curve))
+  repair = Repair.checked(theme, moves, max_distance, max_opacity, curve)
+    else panic("the solver keeps every lock, floor, ladder and limit")
+  Proposal { repair, scope, reasons: reasons_for_failures(repair, targets, gave_up_on, effort) }
+}
+
+// Returns the new palette, and the targets that the search gave up on.
+fn fix_in_order(
+  take solver: Solver,
+  targets: [CombinationId],
+  swatch_count: Size,
+) -> (List<Color>, Set<CombinationId>) {
   var to_retry = List<CombinationId>()
-  for id in 0..theme.combinations.size {
+  for id in targets {
     if solver.fix(id) is :gave_up { to_retry.push(id) }
   }
 
@@ -38,18 +76,14 @@ pub fn propose(
     if solver.fix(id) is :gave_up { gave_up_on.add(id) }
   }
 
-  shrink_changes(edit solver, theme.swatches.size)
-
-  palette = solver.palette()
-  moves = List.filled_by(palette.size, id => Move(theme.swatches[id].color, palette[id], curve))
-  repair = Repair.checked(theme, moves, max_distance, max_opacity, curve)
-    else panic("the solver keeps every lock, floor, ladder and limit")
-  Proposal { repair, reasons: reasons_for_failures(repair, gave_up_on, effort) }
+  shrink_changes(edit solver, swatch_count)
+  (solver.palette(), gave_up_on)
 }
 
 // A fix that was ruled out had to keep the fixes before it, so this tries each one without them.
 fn reasons_for_failures(
   repair: Repair,
+  targets: [CombinationId],
   gave_up_on: Set<CombinationId>,
   effort: Effort,
 ) -> Map<CombinationId, Reason> {
@@ -57,8 +91,8 @@ fn reasons_for_failures(
   var solver =
     Solver(repair.before, repair.max_distance, repair.max_opacity, repair.curve, any_fix_will_do)
   var reasons = Map<CombinationId, Reason>()
-  for id, combination in repair.before.combinations {
-    if repair.status(combination) is not :failing { continue }
+  for id in targets {
+    if repair.status(repair.before.combinations[id]) is not :failing { continue }
 
     outcome: Outcome = if gave_up_on.has(id) { :gave_up } else { solver.rehearse_fix(id) }
     reasons[id] = match outcome {
