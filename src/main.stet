@@ -24,12 +24,12 @@ type Command =
   | repair(theme: cli.File, RepairOptions)  // propose nearby colors that fix them
 
 data CheckOptions {
-  only: List<cli.AnyText>,  // check just this control, and any others that are named
+  only: List<cli.AnyText>,  // check just the named control
   all: Bool,                // list the passing combinations too
 }
 
 data RepairOptions {
-  only: List<cli.AnyText>,         // fix just this control, and any others that are named
+  only: List<cli.AnyText>,         // fix just the named control, and spoil no other
   max_distance: MaxDistance = 25,  // how far a color may move, where black to white is 100
   max_opacity: Points = 0,         // how many percentage points a color's opacity may move
   out: cli.File?,                  // save the repaired theme in this file
