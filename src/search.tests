@@ -193,6 +193,11 @@ fn harmless_variants(
   }))
 }
 
+fn keep_those_that_fix(edit variants: List<Variant>, combination: Combination, curve: Curve) {
+  passing = variants.filter(variant => variant.theme.passes(combination, curve))
+  if not passing.is_empty() { variants = passing }
+}
+
 // Keeps the variants that fix each combination that can still be fixed, in the theme's order.
 fn best_variants(
   theme: Theme,
@@ -201,11 +206,7 @@ fn best_variants(
   max_opacity: Points = 0,
 ) -> List<Variant> {
   var best = harmless_variants(theme, max_distance, curve, max_opacity)
-  for combination in theme.combinations {
-    passing = best.filter(variant => variant.theme.passes(combination, curve))
-    if not passing.is_empty() { best = passing }
-  }
-
+  for combination in theme.combinations { keep_those_that_fix(edit best, combination, curve) }
   best
 }
 
@@ -335,6 +336,72 @@ test "a lone failure gets the cheapest repair that there is" (seed: u64) {
     expect best.first_where(variant => variant.theme == repaired)?.cost
       == best.map(variant => variant.cost).min()
   }
+}
+
+// Makes each combination a control of its own, and names a random few of them in a random order.
+fn name_some_controls(edit theme: Theme, edit rng: random.Rng) -> List<Text> {
+  for id, edit combination in theme.combinations { combination.control = "control{id}" }
+
+  var names = theme.combinations.map(combination => combination.control)
+  rng.shuffle(edit names)
+  names.truncate(1 + rng.below(names.size))
+  names
+}
+
+fn expect_best_named_repair(
+  take theme: Theme,
+  seed: u64,
+  max_distance: Distance,
+  max_opacity: Points,
+) {
+  var rng = random.new(seed)
+  (names, curve) = (name_some_controls(edit theme, edit rng), Curve())
+  proposal =
+    propose(theme, max_distance, curve, max_opacity: max_opacity, scope: Scope(theme, names))
+
+  named = theme.combinations.filter(combination => names.has(combination.control))
+  harmless = harmless_variants(theme, max_distance, curve, max_opacity)
+  var best = copy harmless
+  for combination in named { keep_those_that_fix(edit best, combination, curve) }
+
+  chosen = best.first_where(variant => variant.theme == proposal.repair.after)
+  expect chosen is not none
+  if named.count(combination => not theme.passes(combination, curve)) <= 1 {
+    expect chosen?.cost == best.map(variant => variant.cost).min()
+  }
+
+  var reasons = Map<CombinationId, Reason>()
+  for id, combination in theme.combinations {
+    if not named.has(combination) or proposal.repair.after.passes(combination, curve) { continue }
+
+    can_be_fixed = harmless.any(variant => variant.theme.passes(combination, curve))
+    reasons[id] = if can_be_fixed { :has_rivals } else { :impossible }
+  }
+
+  expect proposal.reasons == reasons
+}
+
+test "named controls get the fixes and reasons that trying every palette gives" (seed: u64) {
+  expect_best_named_repair(rival_theme(seed), seed, 5, 0)
+  for reach in Reach.all {
+    expect_best_named_repair(reach.theme(seed), seed, reach.max_distance, reach.max_opacity)
+  }
+}
+
+test "a fix doesn't lose to an earlier one whose control isn't named" {
+  theme = Theme {
+    swatches: [free("#999999"), locked("white"), free("#555555"), locked("black")],
+    combinations: [
+      text_on(0, 1, 3),
+      Combination { ..text_on(2, 3, 3), control: "menu" },
+      text_on(0, 2, 2.4),
+    ],
+  }
+
+  expect palette(propose(theme, 5, Curve(), scope: Scope(theme, ["menu"])))
+    == "#999999 #ffffff #5a5a5a #000000"
+  expect palette(propose(theme, 5, Curve(), scope: Scope(theme, ["menu", "label"])))
+    == "#949494 #ffffff #555555 #000000"
 }
 
 // Each of these colors has mixes that are nearer than the mix before them.
