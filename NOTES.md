@@ -37,7 +37,8 @@ None. The owner has settled the earlier ones, and their answers are under "Other
   that isn't a control's is given in one message, and nothing is printed or saved.
 - A failing ratio is "no worse" if it's no lower to three places, so a fall from 3.9859 to 3.9851
   doesn't count.
-- The work on each failure has a limit, and a whole repair's has none.
+- The work on each failure has a limit, and a whole repair's has none. If `--only` leaves out some
+  failures, the search also tries colors near the current ones before it gives up on a named one.
 - A color is read as four 8-bit sRGB channels, so an opacity of 0.5 is 128/255, and a CSS color
   outside sRGB is clipped to it. An opacity of 0.999 is then opaque, and 0.001 fully transparent.
 - Ratios are rounded down to three places, and distances up to two.

@@ -8,6 +8,9 @@ import ./scope { Scope }
 import ./solver { CombinationId, Effort, Outcome, Solver }
 import ./theme { Theme }
 
+// How many steps along its ramps each color may move, in each further try at a fix.
+const nearby_steps: List<Size> = [2, 4, 6, 8, 12, 16, 24, 32]
+
 pub type Reason =
   | impossible  // No allowed colors fix it, even if nothing else is fixed.
   | has_rivals  // Some do, but they lose another of the repair's fixes.
@@ -46,11 +49,9 @@ pub fn propose(
   (palette, gave_up_on) = if targets.is_empty() {
     (theme.swatches.map(swatch => swatch.color), Set<CombinationId>())
   } else {
-    fix_in_order(
-      Solver(theme, max_distance, max_opacity, curve, effort),
-      targets,
-      theme.swatches.size,
-    )
+    solver = Solver(theme, max_distance, max_opacity, curve, effort)
+    leaves_failures = targets.size < theme.failure_count(curve)
+    fix_in_order(solver, targets, theme.swatches.size, tries_nearby: leaves_failures)
   }
 
   moves = List.filled_by(palette.size, id => Move(theme.swatches[id].color, palette[id], curve))
@@ -64,20 +65,34 @@ fn fix_in_order(
   take solver: Solver,
   targets: [CombinationId],
   swatch_count: Size,
+  tries_nearby: Bool,
 ) -> (List<Color>, Set<CombinationId>) {
   var to_retry = List<CombinationId>()
   for id in targets {
-    if solver.fix(id) is :gave_up { to_retry.push(id) }
+    if gives_up_on(edit solver, id, tries_nearby) { to_retry.push(id) }
   }
 
   // A search that gave up often succeeds from where the later fixes have left the palette.
   var gave_up_on = Set<CombinationId>()
   for id in to_retry {
-    if solver.fix(id) is :gave_up { gave_up_on.add(id) }
+    if gives_up_on(edit solver, id, tries_nearby) { gave_up_on.add(id) }
   }
 
   shrink_changes(edit solver, swatch_count)
   (solver.palette(), gave_up_on)
+}
+
+// A failure that's left out has no ratio to spare, so each move forces others, and a search of
+// whole ramps can get lost in a large theme. One that stays near the current colors often doesn't.
+fn gives_up_on(edit solver: Solver, target: CombinationId, tries_nearby: Bool) -> Bool {
+  if solver.fix(target) is not :gave_up { return false }
+  if not tries_nearby { return true }
+
+  for steps in nearby_steps {
+    if solver.fix_nearby(target, steps) { return false }
+  }
+
+  true
 }
 
 // A fix that was ruled out had to keep the fixes before it, so this tries each one without them.

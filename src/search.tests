@@ -356,8 +356,8 @@ fn expect_best_named_repair(
 ) {
   var rng = random.new(seed)
   (names, curve) = (name_some_controls(edit theme, edit rng), Curve())
-  proposal =
-    propose(theme, max_distance, curve, max_opacity: max_opacity, scope: Scope(theme, names))
+  scope = Scope(theme, names)
+  proposal = propose(theme, max_distance, curve, Effort {}, max_opacity, scope)
 
   named = theme.combinations.filter(combination => names.has(combination.control))
   harmless = harmless_variants(theme, max_distance, curve, max_opacity)
@@ -379,6 +379,13 @@ fn expect_best_named_repair(
   }
 
   expect proposal.reasons == reasons
+
+  // A search that's cut short goes on to try nearby colors, which can't show that there's no fix.
+  little_effort = Effort { to_find: 1 + rng.below(30) }
+  for id, reason in propose(theme, max_distance, curve, little_effort, max_opacity, scope).reasons {
+    can_be_fixed = harmless.any(variant => variant.theme.passes(theme.combinations[id], curve))
+    expect reason is :gave_up or (reason is :has_rivals) == can_be_fixed
+  }
 }
 
 test "named controls get the fixes and reasons that trying every palette gives" (seed: u64) {

@@ -124,27 +124,42 @@ pub fn Solver.palette(self) -> List<Color> {
 // Moves any swatches that it takes to make this combination pass, and keeps it passing from then
 // on. If that can't be done, nothing changes.
 pub fn Solver.fix(edit self, target: CombinationId) -> Outcome {
+  @fix_within(target, @ramps.map(whole_span))
+}
+
+// Tries the same with no ramp moving by more than this many steps, and returns true if that's
+// enough.
+pub fn Solver.fix_nearby(edit self, target: CombinationId, steps: Size) -> Bool {
+  spans = List.filled_by(@ramps.size, ramp => Span {
+    low: max(@positions[ramp] - steps, 0),
+    high: min(@positions[ramp] + steps, @ramps[ramp].shades.size - 1),
+  })
+
+  @fix_within(target, spans) is :solved
+}
+
+fn Solver.fix_within(edit self, target: CombinationId, take spans: List<Span>) -> Outcome {
   earlier_floor = replace(edit @floors[target], @combinations[target].required)
   if @meets_floor(target, @positions) { return :solved }
 
-  outcome = @solve_for(target)
+  outcome = @solve_for(target, spans)
   if outcome is not :solved { @floors[target] = earlier_floor }
   outcome
 }
 
 // Shades alone are far quicker to search, so they're tried first. If they're enough, opacities only
 // move for a cheaper fix, and a search of them that runs out of effort loses nothing.
-fn Solver.solve_for(edit self, target: CombinationId) -> Outcome {
-  (start, whole, watched) = (@positions, @ramps.map(whole_span), Set.of([target]))
+fn Solver.solve_for(edit self, target: CombinationId, take spans: List<Span>) -> Outcome {
+  (start, watched) = (@positions, Set.of([target]))
   shades_alone = List.filled_by(@ramps.size, ramp => {
-    if @is_opacity(ramp) { held_at(start[ramp]) } else { whole[ramp] }
+    if @is_opacity(ramp) { held_at(start[ramp]) } else { spans[ramp] }
   })
 
-  if shades_alone == whole or @solve(shades_alone, start, copy watched) is not :solved {
-    return @solve(whole, start, watched)
+  if shades_alone == spans or @solve(shades_alone, start, copy watched) is not :solved {
+    return @solve(spans, start, watched)
   }
 
-  _ = @solve(whole, start, watched, cheaper_than: @cost(@positions))
+  _ = @solve(spans, start, watched, cheaper_than: @cost(@positions))
   :solved
 }
 

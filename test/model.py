@@ -126,13 +126,13 @@ def failing(states, colors):
     return [name for name, state in states.items() if not passes(state, colors)]
 
 
-def judge_check(colors, states):
-    code, [rows], verdict = run("check", "theme.json", "--all")
+def judge_check(colors, states, only):
+    code, [rows], verdict = run("check", "theme.json", "--all", *only)
     failure_count = len(failing(states, colors))
     assert failure_count > len(states) // 4 and code == 1
     assert verdict == f"Failing combinations: {failure_count} of {len(states)}", verdict
     expect_rows(rows, [
-        ["pass" if passes(state, colors) else "FAIL", "all", name]
+        ["pass" if passes(state, colors) else "FAIL", "main", name]
         + [hex_color(pixel) for pixel in pixels(state, colors)]
         + [f"{rounded_ratio(state, colors):.3f}", f"{state['ratio']:.3f}"]
         for name, state in states.items()
@@ -142,7 +142,7 @@ def judge_check(colors, states):
 def repair_rows(states, colors, repaired):
     for name, state in states.items():
         before, after = rounded_ratio(state, colors), rounded_ratio(state, repaired)
-        cells = ["all", name, f"{before:.3f}", f"{after:.3f}", f"{state['ratio']:.3f}"]
+        cells = ["main", name, f"{before:.3f}", f"{after:.3f}", f"{state['ratio']:.3f}"]
         if not passes(state, repaired):
             yield ["FAIL"] + cells
         elif before != after:
@@ -165,21 +165,22 @@ def judge_opacities(colors, repaired, ladders, max_opacity):
         assert all(100 * (b - a) >= 255 * ladder["gap"] for a, b in zip(alphas, alphas[1:]))
 
 
-def judge_repair(colors, locked, states, ladders, max_opacity):
+def judge_repair(colors, locked, controls, only, ladders, max_opacity):
+    states = controls["main"]
     options = ["--max-opacity", str(max_opacity)] if max_opacity else []
-    code, tables, verdict = run("repair", "theme.json", "--out", "new.json", *options)
+    code, tables, verdict = run("repair", "theme.json", "--out", "new.json", *only, *options)
     with open("new.json") as file:
         saved = json.load(file)
     repaired = {
         name: list(bytes.fromhex(text[1:] + "ff"))[:4] for name, text in saved["colors"].items()
     }
 
-    assert saved["locked"] == locked and saved["controls"] == {"all": states}
+    assert saved["locked"] == locked and saved["controls"] == controls
     assert all(repaired[name] == colors[name] for name in locked)
     assert saved.get("ladders") == ladders
     judge_opacities(colors, repaired, ladders or [], max_opacity)
     assert all(distance(colors[name], repaired[name]) <= 25 for name in colors)
-    for state in states.values():
+    for state in (states | controls.get("other", {})).values():
         assert rounded_ratio(state, repaired) >= min(rounded_ratio(state, colors), state["ratio"])
 
     # The report has to describe the colors that were saved.
@@ -200,12 +201,17 @@ def judge_repair(colors, locked, states, ladders, max_opacity):
     return reasons
 
 
-def judge(colors, locked, states, ladders=None, max_opacity=0):
-    """Judges both commands, and returns the reason given for each state that's left failing."""
+def judge(colors, locked, states, ladders=None, max_opacity=0, other_states=None):
+    """Judges both commands, and returns the reason given for each state that's left failing.
+
+    Any other states go in a control that comes first in the file, and that --only leaves out.
+    """
+    controls = ({"other": other_states} if other_states else {}) | {"main": states}
+    only = ["--only", "main"] if other_states else []
     written = {name: "#" + bytes(color).hex() for name, color in colors.items()}
-    theme = {"colors": written, "locked": locked, "controls": {"all": states}}
+    theme = {"colors": written, "locked": locked, "controls": controls}
     with open("theme.json", "w") as file:
         json.dump(theme | ({"ladders": ladders} if ladders else {}), file)
 
-    judge_check(colors, states)
-    return judge_repair(colors, locked, states, ladders, max_opacity)
+    judge_check(colors, states, only)
+    return judge_repair(colors, locked, controls, only, ladders, max_opacity)
