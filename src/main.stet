@@ -98,20 +98,22 @@ fn print(text: Str) {
   }
 }
 
-fn exit_code(theme: Theme, curve: Curve) -> u8 {
-  claim (result == 0) == theme.combinations.all(combination => theme.passes(combination, curve))
+fn exit_code(theme: Theme, scope: Scope, curve: Curve) -> u8 {
+  claim (result == 0) == every combination in theme.combinations {
+    if scope.covers(combination) { theme.passes(combination, curve) }
+  }
 
-  if theme.failure_count(curve) == 0 { 0 } else { 1 }
+  if scope.narrow(theme).failure_count(curve) == 0 { 0 } else { 1 }
 }
 
 fn run_check(file: cli.File, options: CheckOptions) -> u8 {
   claim never uses files except [files.read]
 
-  whole = read_theme(file).theme
-  theme = find_scope(whole, options.only).narrow(whole)
+  theme = read_theme(file).theme
+  scope = find_scope(theme, options.only)
   curve = Curve()
-  print(report.of_check(theme, curve, options.all))
-  exit_code(theme, curve)
+  print(report.of_check(scope.narrow(theme), curve, options.all))
+  exit_code(theme, scope, curve)
 }
 
 spec fn is_repair_of(repair: Repair, file: cli.File, options: RepairOptions) -> Bool {
@@ -134,6 +136,14 @@ fn run_repair(file: cli.File, options: RepairOptions) -> u8 {
 
   claim before report.of_repair(proposal) { is_repair_of(proposal.repair, file, options) }
 
+  // Nothing is saved or printed until the names are accepted, and the report covers their scope.
+  claim before save_repair(_, _, _, _) { find_scope returned _ }
+  claim before report.of_repair(proposal) {
+    any find_scope(theme, only) returned scope {
+      theme == proposal.repair.before and only == options.only and identical(scope, proposal.scope)
+    }
+  }
+
   // The report is of the repair that was saved.
   claim before save_repair(_, _, _, _) { report.of_repair never called }
   claim before report.of_repair(proposal) {
@@ -152,7 +162,7 @@ fn run_repair(file: cli.File, options: RepairOptions) -> u8 {
   )
   if options.out is some(out) { save_repair(proposal.repair, document, out, original: file) }
   print(report.of_repair(proposal))
-  exit_code(scope.narrow(proposal.repair.after), curve)
+  exit_code(proposal.repair.after, scope, curve)
 }
 
 fn run(command: Command) -> u8 {

@@ -40,6 +40,9 @@ pub fn Scope.covers(self, combination: Combination) -> Bool {
 
 // Returns the theme with only the combinations that are covered.
 pub fn Scope.narrow(self, take theme: Theme) -> Theme {
+  claim result.swatches == old theme.swatches
+  claim result.combinations == (old theme.combinations).filter(combination => @covers(combination))
+
   theme.combinations.retain(combination => @covers(combination))
   theme
 }

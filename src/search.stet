@@ -39,10 +39,14 @@ pub fn propose(
     if scope.covers(combination) { theme.passes(combination, curve) }
   }
 
-  claim if has_nothing_to_fix { result.repair.after.swatches == theme.swatches }
+  claim if has_nothing_to_fix {
+    every id, swatch in theme.swatches { result.repair.after.swatches[id].color == swatch.color }
+  }
 
   var targets = List<CombinationId>()
   for id, combination in theme.combinations {
+    invariant if has_nothing_to_fix { targets.is_empty() }
+
     if scope.covers(combination) and not theme.passes(combination, curve) { targets.push(id) }
   }
 
@@ -55,6 +59,10 @@ pub fn propose(
   }
 
   moves = List.filled_by(palette.size, id => Move(theme.swatches[id].color, palette[id], curve))
+  prove if targets.is_empty() {
+    every id, swatch in theme.swatches { moves[id].end == swatch.color }
+  }
+
   repair = Repair.checked(theme, moves, max_distance, max_opacity, curve)
     else panic("the solver keeps every lock, floor, ladder and limit")
   Proposal { repair, scope, reasons: reasons_for_failures(repair, targets, gave_up_on, effort) }
