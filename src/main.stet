@@ -103,7 +103,10 @@ fn exit_code(theme: Theme, scope: Scope, curve: Curve) -> u8 {
     if scope.covers(combination) { theme.passes(combination, curve) }
   }
 
-  if scope.narrow(theme).failure_count(curve) == 0 { 0 } else { 1 }
+  has_failures = theme.combinations.any(
+    combination => scope.covers(combination) and not theme.passes(combination, curve)
+  )
+  if has_failures { 1 } else { 0 }
 }
 
 fn run_check(file: cli.File, options: CheckOptions) -> u8 {
@@ -112,8 +115,9 @@ fn run_check(file: cli.File, options: CheckOptions) -> u8 {
   theme = read_theme(file).theme
   scope = find_scope(theme, options.only)
   curve = Curve()
-  print(report.of_check(scope.narrow(theme), curve, options.all))
-  exit_code(theme, scope, curve)
+  named = scope.narrow(theme)
+  print(report.of_check(named, curve, options.all))
+  exit_code(named, scope, curve)
 }
 
 spec fn is_repair_of(repair: Repair, file: cli.File, options: RepairOptions) -> Bool {
