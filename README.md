@@ -42,8 +42,18 @@ For each failure that's left, `repair` says that nothing within your limits fixe
 gave up, or that it can be fixed only in place of another fix. To choose that one, put it first in
 the file.
 
-The exit code is 0 if everything passes (for `repair`, with the new colors), 1 if something fails, 2
-for a bad theme or command line, and 3 if the output couldn't be written.
+`--only CONTROL` has either command work on just that control, and may be given several times. A name
+has to match exactly, with its case. Here the button is fixed, and two other failures are left alone:
+
+    tmp/main repair examples/controls.json --only button
+
+The report then covers only the named controls, though it lists every color that changed, and `--out`
+saves the whole theme. The other controls still can't be spoiled, so a fix may change their colors
+too, or be ruled out by them.
+
+The exit code is 0 if the named controls pass (for `repair`, with the new colors), and 1 if not.
+Without `--only`, that's all of them. It's 2 for a bad theme or command line or an unknown control,
+and 3 if the output couldn't be written.
 
 ## A theme
 ```json
@@ -82,6 +92,10 @@ for a bad theme or command line, and 3 if the output couldn't be written.
 - A repair counts a combination as fixed exactly when it failed, and passes with the new colors.
 - The repair that's passed on to be saved or reported is of the theme that was read, and was checked
   against your `--max-distance` and `--max-opacity`. Both get the same colors.
+- A list of names is accepted exactly when each is a control's, and then selects those controls and no
+  others. Naming every control gives the same selection as naming none. `repair` saves and reports
+  nothing until the names are accepted.
+- If the selected controls already pass, a repair changes no color.
 - A file is only written by `repair`, after a check has said that it isn't the theme you supplied.
   That this check sees through links is only tested, and it can't see one that's made after it.
 
@@ -91,7 +105,8 @@ for a bad theme or command line, and 3 if the output couldn't be written.
   and no other color becomes opaque or fully transparent.
 - Every ladder holds.
 - No color moves by more than `--max-distance`, as measured afresh from its old value to its new one.
-- No passing combination comes to fail, and no failing one gets a lower ratio, to three places.
+- No passing combination comes to fail, and no failing one gets a lower ratio, to three places. That
+  covers every control, whether it's named or not.
 
 It's proved that no repair can skip this check, that the check accepts every palette that keeps
 these rules, and that the repaired theme has that palette's colors and no other change. If the search
@@ -103,12 +118,15 @@ broke a rule, the program would stop before it printed or saved anything.
 - The JSON text, the refusal of a bad theme or ladder, the reports' text and the exit codes. A model
   in Python judges each printed and saved value, on themes of 2,000 combinations with overlays and
   translucent text, and on a light and a dark desktop theme with ladders.
+- That `--only` passes on its names as they were typed, that the reports and exit codes cover just
+  those controls, and that naming them all gives the same report, file and exit code as naming none.
 - That a changed color's opacity is saved as it was written if it didn't move, and not just to the
   nearest 255th, and that a new one has three places.
 - The search, and so its reason for each failure that's left. On small themes, its fixes and reasons
   are those that trying every mix gives, and a lone failure gets the smallest change. That's tried
   with three free colors at a distance of 1, two at 5, and one at 25 and 100. With ladders, it's
   tried on three opacities at 2 points, two at 7.5 and one at 100, and on small moves of both kinds.
+  The same is tried with only some controls named.
   With several failures, or one whose many layers can all move, its changes may not be the smallest.
   It limits its work on each, and says so if it gives up. Two facts that it rests on are proved:
   lightening a layer never darkens a channel of a pixel, and its bounds on a single blend hold for
@@ -124,3 +142,7 @@ overlays, and the search gives up on many of them.
 
 With `--max-opacity 25`, a desktop theme of 25 colors and 90 combinations takes a second or two at
 most. Large themes that can be repaired take about three times as long as without it.
+
+`--only` doesn't always make a repair quicker. The failures that it leaves out mustn't get worse, so
+where thousands of tight combinations share their colors, one fix can force changes to half of the
+palette. There the search may give up on a failure that a repair of the whole theme fixes.
