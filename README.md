@@ -79,45 +79,48 @@ and 3 if the output couldn't be written.
 
 ## How sure it is
 **Proved**
-- Once its JSON is parsed, a theme has the file's colors and locks, and each of its states, with
-  that state's layers and ratio. It has each pair of neighbors in a ladder too, with their gap.
-- Saving hands the JSON writer the file's own locks, ladders and controls, and each color that the
-  repair left alone as it was written. That a changed color's text has the new value is checked on
-  every save.
-- A combination's two pixels are its layers blended from the bottom up, with and without the text,
-  and with each blend rounded to the nearest whole channel values.
-- A ratio is never rounded up. A combination passes only if its two pixels reach the required ratio,
-  and does pass if they're sure to. This takes as given the bounds on each pixel's brightness.
-  The pixels themselves are rounded, so a blend worked out without rounding may have a lower ratio.
-- A repair counts a combination as fixed exactly when it failed, and passes with the new colors.
-- The repair that's passed on to be saved or reported is of the theme that was read, and was checked
-  against your `--max-distance` and `--max-opacity`. Both get the same colors.
-- A list of names is accepted exactly when each is a control's, and then selects those controls and no
-  others. Naming every control gives the same selection as naming none. `repair` saves and reports
-  nothing until the names are accepted.
+- No part of your theme is dropped. Once its JSON and CSS colors are parsed, every color, lock, state
+  and ladder is kept, with its layers, ratio or gap.
+- A saved theme has your locks, ladders and controls, and each unchanged color as you wrote it. This
+  is proved up to the point where it's turned into JSON text. That a changed color's text has the
+  new value is checked on every save.
+- A combination is judged by two pixels: its layers blended from the bottom up, with the text and
+  without it. Each blend is rounded to the nearest whole channel values, so a checker that doesn't
+  round may find a lower ratio.
+- The ratio of those pixels is never rounded up. Their brightness is known to within a tiny margin,
+  and a combination passes exactly when it reaches its ratio even at the worst of that margin.
+  Measuring the brightness is only tested.
+- A combination counts as fixed exactly when it failed before, and passes with the new colors.
+- The saved theme and the report come from the same repair. It's a repair of your theme, and was
+  checked against your `--max-distance` and `--max-opacity`.
+- `--only` selects the controls that you name and no others, and refuses a name that isn't a
+  control's. Naming every control selects the same as naming none. `repair` saves and reports nothing
+  until the names are accepted.
 - If the selected controls already pass, a repair changes no color.
-- A file is only written by `repair`, after a check has said that it isn't the theme you supplied.
-  That this check sees through links is only tested, and it can't see one that's made after it.
+- Only `repair` writes a file, and it first checks that the file isn't your theme. That this check
+  sees through links is only tested. It can't see a link that's made after it, or which file a
+  piped-in theme came from.
 
 **Checked on every repair,** with the whole channel values that it proposes
 - No locked color changes.
 - No opacity moves by more than `--max-opacity`. An opaque or fully transparent color's doesn't move,
   and no other color becomes opaque or fully transparent.
 - Every ladder holds.
-- No color moves by more than `--max-distance`, as measured afresh from its old value to its new one.
+- No color moves by more than `--max-distance`. A translucent one is measured as if it were opaque.
 - No passing combination comes to fail, and no failing one gets a lower ratio, to three places. That
   covers every control, whether it's named or not.
 
 It's proved that no repair can skip this check, that the check accepts every palette that keeps
-these rules, and that the repaired theme has that palette's colors and no other change. If the search
-broke a rule, the program would stop before it printed or saved anything.
+these rules, and that nothing but colors changes. If the search broke a rule, the program would stop
+before it printed or saved anything. It isn't proved that a repair finds a fix, or the smallest one.
 
 **Only tested**
-- The bounds from `pow`, for every channel value against exact arithmetic, and the formulas for
-  brightness and distance.
-- The JSON text, the refusal of a bad theme or ladder, the reports' text and the exit codes. A model
-  in Python judges each printed and saved value, on themes of 2,000 combinations with overlays and
-  translucent text, and on a light and a dark desktop theme with ladders.
+- The formulas for brightness and distance, and the margin on brightness, which is compared with
+  exact arithmetic for every channel value.
+- Reading and writing JSON and CSS colors, the refusal of a bad theme or ladder, the reports' text and
+  the exit codes. A model in Python judges each printed and saved value, on themes of 2,000
+  combinations with overlays and translucent text, and on a light and a dark desktop theme with
+  ladders.
 - That `--only` passes on its names as they were typed, that the reports and exit codes cover just
   those controls, and that naming them all gives the same report, file and exit code as naming none.
 - That a changed color's opacity is saved as it was written if it didn't move, and not just to the
