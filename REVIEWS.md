@@ -4,7 +4,7 @@
 **Tried,** on the built program:
 - About 60 ways to write a color, odd ratios, cut and repeated JSON, and odd names after `--only`.
 - `--out` to the theme by other paths, to a full disk, to a folder and to standard output.
-- About 25,000 random small themes. A model in Python judged 7,500 of them, with ladders and
+- About 22,000 random small themes. A model in Python judged 7,500 of them, with ladders and
   opacities, for spoiled combinations and broken ladders. Most were repaired under several limits,
   and the answers compared.
 - 40 desktop-size themes, and themes of up to 5,000 colors or 20,000 combinations.
@@ -40,7 +40,7 @@ It happens at the default limits too, with four opaque colors:
 ```
 `repair theme.json --only a` changes three colors, by 24.80, 9.87 and 8.26. With `--max-distance 18`
 it changes two, by 16.91 and 17.43, which the default limit allows too. It's rare at the default
-limits: a lower limit gave a smaller fix in 4 of 12,000 random themes of this kind.
+limits: a lower limit gave a smaller fix in 4 of 10,000 random themes of this kind.
 
 ### Known gaps, for the owner to decide
 README.md or NOTES.md allows each of these, but a user could be hurt by it.
