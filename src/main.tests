@@ -434,6 +434,72 @@ test "both commands refuse a ladder that's broken already" with scenarios {
   })
 }
 
+// 0.5 and 0.6 are read as 128 and 153, and a gap of 10 is 25.5 of those 255ths.
+const tenths = `
+  {
+    "colors": {
+      "page": "#ffffff", "faint": "rgba(0, 0, 0, 0.3)", "hint": "rgba(0, 0, 0, 0.5)",
+      "dim": "rgba(0, 0, 0, 0.6)"
+    },
+    "locked": ["page"],
+    "ladders": [{"colors": ["faint", "hint", "dim"], "gap": 10}],
+    "controls": {"entry": {
+      "disabled": {"background": ["page"], "text": "faint", "ratio": 2.5},
+      "empty": {"background": ["page"], "text": "hint", "ratio": 3},
+      "caption": {"background": ["page"], "text": "dim", "ratio": 4.5}
+    }}
+  }
+  `
+
+test "a step that holds only as it's written is accepted, and may stay" with scenarios {
+  stdout = """
+    color  from       to         distance  opacity
+    faint  #0000004d  #0000005c      0.00    +5.89
+
+    result  control  state     before  after  needs
+    fixed   entry    disabled   2.120  2.522  2.500
+
+    Failing combinations: 0 of 3 after the repair, 1 before
+
+    """
+  with_tool(() => {
+    write_file("theme.json", tenths)
+    expect run_command("repair theme.json --max-opacity 25") == CommandResult { stdout }
+    expect run_command("check theme.json").exit_code == 1
+  })
+}
+
+test "a step whose opacity moves has to reach its gap in 255ths" with scenarios {
+  stdout = """
+    color  from       to         distance  opacity
+    hint   #00000080  #00000089      0.00    +3.53
+    dim    #00000099  #000000a3      0.00    +3.93
+
+    result  control  state    before  after  needs
+    fixed   entry    empty     4.004  4.542  4.500
+    pass    entry    caption   5.741  6.686  4.500
+
+    Failing combinations: 0 of 3 after the repair, 1 before
+
+    """
+  with_tool(() => {
+    write_file("theme.json", tenths.replace("2.5", "2").replace(`"ratio": 3`, `"ratio": 4.5`))
+    expect run_command("repair theme.json --max-opacity 25") == CommandResult { stdout }
+  })
+}
+
+test "a step that falls short both ways is refused" with scenarios {
+  stderr = `theme-contrast: theme.json: "ladders[0]": `
+    + `"dim" must be at least 10.00 points more opaque than "hint"`
+    + "\n"
+  with_tool(() => {
+    write_file("theme.json", tenths.replace("2.5", "2").replace("0.6", "0.599"))
+    for command in ["check", "repair"] {
+      expect run_command("{command} theme.json") == CommandResult { exit_code: 2, stderr }
+    }
+  })
+}
+
 const three_controls: Str = embed "../examples/controls.json"
 
 fn with_three_controls(scene: fn()) {
