@@ -5,6 +5,7 @@ import random
 import server/scenarios {
   CommandResult, check_all_or_nothing, read_file, run_command, start_command, write_file,
 }
+import ./samples
 
 const desktop: Str = embed "../examples/desktop.json"
 
@@ -496,6 +497,89 @@ test "a step that falls short both ways is refused" with scenarios {
     write_file("theme.json", tenths.replace("2.5", "2").replace("0.6", "0.599"))
     for command in ["check", "repair"] {
       expect run_command("{command} theme.json") == CommandResult { exit_code: 2, stderr }
+    }
+  })
+}
+
+// Every opacity that these tests write is a whole number of these parts, even in hex.
+const opacity_parts = 255 * 100_000
+
+data WrittenInk { css: Text, parts: Int }
+
+fn WrittenInk.alpha(self) -> Int { samples.color(@css).alpha() }
+
+// Draws an opacity, which is often a round one, and one of the ways to write it.
+fn random_ink(edit rng: random.Rng) -> WrittenInk {
+  alpha = rng.below(256)
+  unusual = [
+    WrittenInk { css: "#404040{alpha.hex(2)}", parts: alpha * 100_000 },
+    WrittenInk { css: "#4446", parts: 0x66 * 100_000 },
+    WrittenInk { css: "rgb(64, 64, 64)", parts: opacity_parts },
+    WrittenInk { css: "rgb(64 64 64 / 105%)", parts: opacity_parts },
+    WrittenInk { css: "rgb(64 64 64 / -0.05)", parts: 0 },
+    WrittenInk { css: "rgb(64 64 64 / none)", parts: 0 },
+    WrittenInk { css: "transparent", parts: 0 },
+  ]
+
+  if rng.below(4) == 0 { return unusual[rng.below(unusual.size)] }
+
+  step = [1, 100, 1000, 10_000][rng.below(4)]
+  digits = step * rng.below(100_000 / step)
+  spellings: List<Text> = [
+    "rgba(64, 64, 64, 0.{digits.zero_pad(5)})",
+    "hsla(0,0%,25%,.{digits.zero_pad(5)}{"0".repeat(40)})",
+    "rgb(64 64 64 / {digits / 1000}.{(digits % 1000).zero_pad(3)}% )",
+    "oklch(37% 0 0/+{digits}E-5)",
+    "rgb(64 64 64 / 0.{digits.zero_pad(5)}e+2%)",
+  ]
+
+  WrittenInk { css: spellings[rng.below(spellings.size)], parts: 255 * digits }
+}
+
+// The gap is in hundredths of a point.
+fn ladder_of_inks(inks: [WrittenInk], gap: Int) -> Text {
+  names = json.encode(List.filled_by(inks.size, id => "{id}"))
+  ladders = "\"ladders\": [\{\"colors\": {names}, \"gap\": {opacity.Hundredths.units(gap)}}]"
+  theme_of_inks(inks.map(ink => Spelling { css: ink.css }))
+    .replace(`"controls"`, "{ladders}, \"controls\"")
+}
+
+fn written_gap(fainter: WrittenInk, stronger: WrittenInk) -> Int {
+  (10_000 * (stronger.parts - fainter.parts)).floor_div(opacity_parts)
+}
+
+fn is_accepted(source: Str) -> Bool {
+  _ = theme_file.decode(source) catch _ { return false }
+  true
+}
+
+test "a step is accepted exactly when it reaches its gap as written or in 255ths" (seed: u64) {
+  var rng = random.new(seed)
+  for _ in 0..20 {
+    (fainter, stronger) = (random_ink(edit rng), random_ink(edit rng))
+    rounded_gap = (10_000 * (stronger.alpha() - fainter.alpha())).floor_div(255)
+    widest = max(written_gap(fainter, stronger), rounded_gap)
+    for gap in [0, widest, widest + 1].filter(gap => 0 <= gap <= 10_000) {
+      expect is_accepted(ladder_of_inks([fainter, stronger], gap)) == (gap <= widest)
+    }
+  }
+}
+
+test "a ladder that holds as written is accepted, and so is its saved repair" (seed: u64)
+    with scenarios {
+  var rng = random.new(seed)
+  inks = List.filled_by(2 + rng.below(3), _ => random_ink(edit rng)).sorted_by(ink => ink.parts)
+  gap = List.filled_by(inks.size - 1, at => written_gap(inks[at], inks[at + 1])).sorted()[0]
+  source = ladder_of_inks(inks, gap)
+    .replace(`["paper", "0"]`, `["paper"]`)
+    .replace(`"ratio": 2`, "\"ratio\": {2 + rng.below(4)}")
+  with_tool(() => {
+    write_file("theme.json", source)
+    for limits in ["--max-opacity 0", "--max-opacity 5", "--max-opacity 50 --max-distance 0"] {
+      repaired = run_command("repair theme.json --out new.json {limits}")
+      checked = run_command("check new.json")
+      expect repaired.stderr == "" and checked.stderr == ""
+      expect checked.exit_code == repaired.exit_code
     }
   })
 }

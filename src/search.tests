@@ -186,7 +186,12 @@ fn harmless_variants(
     }))
   }
 
-  variants.retain(variant => theme.rungs.all(rung => actual_gap(variant.theme, rung) >= rung.gap))
+  variants.retain(variant => theme.rungs.all(rung => {
+    actual_gap(variant.theme, rung) >= rung.gap or [rung.fainter, rung.stronger].all(id => {
+      variant.theme.swatches[id].color.alpha() == theme.swatches[id].color.alpha()
+    })
+  }))
+
   variants.filter(variant => theme.combinations.all(combination => {
     variant.theme.passes(combination, curve)
       or variant.theme.ratio(combination, curve) >= theme.ratio(combination, curve)
@@ -211,13 +216,15 @@ fn best_variants(
 }
 
 // Adds a ladder of up to three of the first four colors, whose gaps have at most 1 point to spare.
+// Some fall just short in 255ths, as one may that holds as it's written.
 fn add_tight_ladder(edit theme: Theme, edit rng: random.Rng) {
   var ids: List<Size> = [0, 1, 2, 3]
   rng.shuffle(edit ids)
   ladder = ids[..1 + rng.below(3)].sorted_by(id => theme.swatches[id].color.alpha())
   for at in 1..ladder.size {
     var rung = Rung { fainter: ladder[at - 1], stronger: ladder[at], gap: 0 }
-    rung.gap = max(actual_gap(theme, rung) - Hundredths.units(rng.below(101)), 0)
+    spare = Hundredths.units(if rng.below(3) == 0 { -1 } else { rng.below(101) })
+    rung.gap = (actual_gap(theme, rung) - spare).clamp(0, 100)
     theme.rungs.push(rung)
   }
 }
