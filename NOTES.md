@@ -15,9 +15,11 @@ None. The owner has settled the earlier ones, and their answers are under "Other
    nothing in my theme. Breaking a ladder counts as spoiling something.
 8. No opacity moves by more than I allowed, and a locked, opaque or fully transparent color's never
    moves. Any other stays from 1/255 to 254/255.
-9. Every ladder holds in the colors that a repair prints and saves.
+9. Every ladder holds in the colors that a repair prints and saves. Each step either reaches its gap
+   in 255ths, or keeps both of its opacities.
 10. Naming every control gives the same report, saved theme and exit code as naming none.
 11. If the named controls already pass, a repair changes no color.
+12. A ladder that holds as I wrote it is never refused, and neither is a theme that a repair saved.
 
 ## Other rules
 - Layers are blended as an 8-bit sRGB compositor does it: bottom first, with each result rounded to
@@ -47,7 +49,10 @@ None. The owner has settled the earlier ones, and their answers are under "Other
 - A translucent color's distance is measured as if it were opaque.
 - Opacity moves in whole 255ths, and a move of k of them is 100k/255 points, rounded up to two places.
   So a `--max-opacity` below 0.40 moves nothing, though the report has its column and its wording.
-- A ladder's gap is compared with whole 255ths, with no rounding, so a gap of 5.1 takes 14 of them.
+- In 255ths, a ladder's gap isn't rounded, so a gap of 5.1 takes 14 of them.
+- As written, an opacity in hex is exactly its 255ths, and a color that gives no opacity has 1. So 0.9
+  is 10 points below `black`. One outside 0 to 1 is clipped, as in CSS, and `none`, or a number too
+  small for a float (about 1e-324), is 0.
 - Among repairs, the search prefers the least total of distances and points, counting 1 more for each
   changed color, once.
 - The same theme and options give the same repair on every run.

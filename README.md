@@ -38,6 +38,9 @@ needs more opacity, and a ladder takes the dim text up with it:
     placeholder  #00000066  #00000089      0.00   +13.73
     dim          #00000090  #00000097      0.00    +2.75
 
+Pixels and `--max-opacity` are measured in whole 255ths, so a saved opacity can look a fraction of a
+point off. For example, 0.5 is read as 128/255, and 3.53 points more than that is saved as 0.537.
+
 For each failure that's left, `repair` says that nothing within your limits fixes it, that the search
 gave up, or that it can be fixed only in place of another fix. To choose that one, put it first in
 the file.
@@ -73,6 +76,9 @@ and 3 if the output couldn't be written.
 - `ladders` is optional, as in `[{"colors": ["placeholder", "dim", "fg"], "gap": 5}]`. Each color
   must be at least `gap` points more opaque than the one before it, in your theme and in its repair.
   `gap` is from 0 to 100, with up to two decimal places. Any color may be in any number of ladders.
+  A step may reach its gap either in whole 255ths, or exactly as its two opacities are written, as
+  0.5 and 0.6 do for a gap of 10. A repair may leave such a step as it is, but if it moves either
+  opacity, the step has to reach the gap in 255ths.
 - `background` lists a state's layers below the text, from the bottom up. The first must be opaque.
 - `overlay` is optional, and lists the layers above the text in the same way.
 - `ratio` is the required contrast, from 1 to 21, with up to three decimal places.
@@ -105,7 +111,7 @@ and 3 if the output couldn't be written.
 - No locked color changes.
 - No opacity moves by more than `--max-opacity`. An opaque or fully transparent color's doesn't move,
   and no other color becomes opaque or fully transparent.
-- Every ladder holds.
+- Each step of a ladder reaches its gap in 255ths, or keeps both of its opacities.
 - No color moves by more than `--max-distance`. A translucent one is measured as if it were opaque.
 - No passing combination comes to fail, and no failing one gets a lower ratio, to three places. That
   covers every control, whether it's named or not.

@@ -1,6 +1,7 @@
 // A color as a theme's file has it. CSS can say more than four 8-bit channels can, such as an
 // opacity of 0.06 or a color outside sRGB, so the text is kept to be saved again.
 import colors { Color }
+import ./exact_opacity { ExactOpacity }
 
 pub type CssColor { css: Text, pub readonly color: Color }
 
@@ -12,6 +13,18 @@ pub CssColor is FromText {
   misfit = "must be a color, such as #3366cc"
 
   fn read(css: Str) -> CssColor? { CssColor { css, color: try colors.parse(css) } }
+}
+
+pub fn CssColor.exact_opacity(self) -> ExactOpacity {
+  written = @written_opacity() else return ExactOpacity.of_alpha(@color.alpha())
+  ExactOpacity.of_css(written)
+}
+
+// A color function's opacity follows a slash, or in the older syntax, its third comma.
+fn CssColor.written_opacity(self) -> Str? {
+  unclosed = @css.trim_suffix(")")
+  opacity = try (unclosed.split('/').get(1) else unclosed.split(',').get(3))
+  opacity.trim()
 }
 
 // Returns CSS for the new channels. An opacity that hasn't moved stays as it was written.
@@ -26,17 +39,14 @@ pub fn CssColor.recolored(self, color: Color) -> CssColor {
   CssColor { css, color }
 }
 
-// A color function's opacity follows a slash, or in the older syntax, its third comma.
 fn CssColor.css_for(self, color: Color) -> Text {
+  written = @written_opacity() else return "{color}"
+  opacity: Text = if color.alpha() == @color.alpha() { written } else { opacity_text(color) }
   (red, green, blue) = (color.red(), color.green(), color.blue())
-  moved: Text? = if color.alpha() == @color.alpha() { none } else { opacity_text(color) }
-  unclosed = @css.trim_suffix(")")
-  if unclosed.split('/').get(1) is some(opacity) {
-    "rgb({red} {green} {blue} / {moved else opacity.trim()})"
-  } else if unclosed.split(',').get(3) is some(opacity) {
-    "rgba({red}, {green}, {blue}, {moved else opacity.trim()})"
+  if @css.has('/') {
+    "rgb({red} {green} {blue} / {opacity})"
   } else {
-    "{color}"
+    "rgba({red}, {green}, {blue}, {opacity})"
   }
 }
 

@@ -4,7 +4,7 @@ import colors { Color }
 import ./contrast { Curve, Ratio }
 import ./distance { Distance, Move }
 import ./opacity { Points }
-import ./theme { Combination, Swatch, Theme, are_apart }
+import ./theme { Combination, Rung, Swatch, Theme, are_apart }
 
 pub type Repair {
   pub readonly before: Theme,
@@ -40,14 +40,7 @@ pub type Repair {
   }
 
   // **Every ladder holds.**
-  claim every rung in @before.rungs {
-    max(rung.fainter, rung.stronger) < @after.swatches.size
-      and are_apart(
-        @after.swatches[rung.fainter].color,
-        @after.swatches[rung.stronger].color,
-        rung.gap,
-      )
-  }
+  claim every rung in @before.rungs { is_rung_kept(rung, @moves) }
 
   // **A passing combination never comes to fail.**
   claim every combination in @before.combinations {
@@ -65,6 +58,16 @@ spec fn is_opacity_allowed(start: Int, end: Int, limit: Points) -> Bool {
     and if start == 0 or start == 255 { end == start } else { 1 <= end <= 254 }
 }
 
+// The rung reaches its gap in 255ths, or neither of its opacities has moved.
+spec fn is_rung_kept(rung: Rung, moves: [Move]) -> Bool {
+  if max(rung.fainter, rung.stronger) >= moves.size { return false }
+
+  (fainter, stronger) = (moves[rung.fainter], moves[rung.stronger])
+  are_apart(fainter.end, stronger.end, rung.gap)
+    or (fainter.end.alpha() == fainter.start.alpha()
+      and stronger.end.alpha() == stronger.start.alpha())
+}
+
 // Returns the lowest ratio that a repair of the theme may leave this combination with.
 pub fn ratio_to_keep(theme: Theme, combination: Combination, curve: Curve) -> Ratio {
   min(theme.ratio(combination, curve), combination.required)
@@ -74,6 +77,8 @@ fn may_recolor(swatch: Swatch, color: Color, max_opacity: Points) -> Bool {
   if swatch.is_locked { return color == swatch.color }
   opacity.may_move(swatch.color.alpha(), color.alpha(), max_opacity)
 }
+
+fn moves_opacity(move: Move) -> Bool { move.end.alpha() != move.start.alpha() }
 
 fn recolored(theme: Theme, moves: [Move]) -> Theme {
   require moves.size == theme.swatches.size
@@ -111,11 +116,7 @@ pub fn Repair.checked(
       and (move.end == move.start or not before.swatches[id].is_locked)
   }
 
-  spec are_ladders_kept = every rung in before.rungs {
-    max(rung.fainter, rung.stronger) < moves.size
-      and are_apart(moves[rung.fainter].end, moves[rung.stronger].end, rung.gap)
-  }
-
+  spec are_ladders_kept = every rung in before.rungs { is_rung_kept(rung, moves) }
   claim if recolored(before, moves) returns proposed {
     (result is not none)
       == (are_moves_allowed and are_ladders_kept and every combination in before.combinations {
@@ -132,7 +133,8 @@ pub fn Repair.checked(
 
   after = recolored(before, moves)
   for rung in before.rungs {
-    if not rung.holds(after.swatches) { return none }
+    has_moved = moves_opacity(moves[rung.fainter]) or moves_opacity(moves[rung.stronger])
+    if has_moved and not rung.holds(after.swatches) { return none }
   }
 
   for combination in before.combinations {

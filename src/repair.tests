@@ -41,8 +41,8 @@ test "a color may move by the allowed distance, and not a hundredth more" {
   expect repair_with(palette, max_distance: 3.1) is none
 }
 
-// Gives one color a new alpha. The first two are in a ladder, and must stay 51 apart.
-fn accepts_alpha(id: Size, alpha: u8, max_opacity: Points = 100) -> Bool {
+// Gives one color a new alpha. The first two are in a ladder, and are 64 apart. A gap of 20 is 51.
+fn accepts_alpha(id: Size, alpha: u8, max_opacity: Points = 100, gap: Points = 20) -> Bool {
   theme = Theme {
     swatches: [
       free("#00000040"),
@@ -52,7 +52,7 @@ fn accepts_alpha(id: Size, alpha: u8, max_opacity: Points = 100) -> Bool {
       free("transparent"),
     ],
     combinations: [],
-    rungs: [Rung { fainter: 0, stronger: 1, gap: 20 }],
+    rungs: [Rung { fainter: 0, stronger: 1, gap }],
   }
 
   curve = Curve()
@@ -79,4 +79,11 @@ test "a locked, opaque or fully transparent color keeps its opacity" {
 test "a palette that breaks a ladder is refused" {
   expect accepts_alpha(0, 0x80 - 51) and not accepts_alpha(0, 0x80 - 50)
   expect accepts_alpha(1, 0x40 + 51) and not accepts_alpha(1, 0x40 + 50)
+}
+
+test "a step that's short in 255ths may stay as it is, but not move and still be short" {
+  gap: Points = 25.1  // This is 65.
+  expect accepts_alpha(0, 0x40, gap: gap)
+  expect accepts_alpha(0, 0x3f, gap: gap) and not accepts_alpha(0, 0x41, gap: gap)
+  expect accepts_alpha(1, 0x81, gap: gap) and not accepts_alpha(1, 0x7f, gap: gap)
 }

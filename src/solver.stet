@@ -31,7 +31,9 @@ type RampId = Size
 type Span { low: Position, high: Position }
 
 // A rung of a ladder: the position on `stronger` is at least `lead` more than that on `fainter`.
-type Link { fainter: RampId, stronger: RampId, lead: Int }
+// If the rung holds only as it was written, its original positions are `exempt`, and one short.
+type Link { fainter: RampId, stronger: RampId, lead: Int, exempt: (Position, Position)? }
+  where if exempt is some((low, high)) { high - low == lead - 1 }
 
 // A part of the search that's still to be tried. Its spans have been narrowed by the first
 // `watched_count` of the watched combinations, and after that, `split`'s span was halved.
@@ -112,7 +114,18 @@ fn Link.new(rung: Rung, ramps: [Ramp], opacity_ramps: [RampId?]) -> Link {
   (some(fainter), some(stronger)) = (opacity_ramps[rung.fainter], opacity_ramps[rung.stronger])
     else panic("each color in a ladder has a ramp of opacities")
   head_start = Int(ramps[stronger].shades[0].color.alpha()) - ramps[fainter].shades[0].color.alpha()
-  Link { fainter, stronger, lead: opacity.steps_to_cover(rung.gap) - head_start }
+  lead = opacity.steps_to_cover(rung.gap) - head_start
+  (low, high) = (ramps[fainter].original, ramps[stronger].original)
+  Link { fainter, stronger, lead, exempt: if high - low < lead { (low, high) } else { none } }
+}
+
+// The search relies on this and the next never falling as their argument rises.
+fn Link.lowest_stronger(self, fainter: Position) -> Int {
+  if @exempt is some((low, high)) and fainter == low { high } else { fainter + @lead }
+}
+
+fn Link.highest_fainter(self, stronger: Position) -> Int {
+  if @exempt is some((low, high)) and stronger == high { low } else { stronger - @lead }
 }
 
 fn Solver.is_opacity(self, ramp: RampId) -> Bool { ramp >= @opacity_ramps.size }
@@ -328,7 +341,7 @@ fn Solver.narrow_by_links(self, edit spans: [Span], edit to_visit: Set<Combinati
   loop {
     var trimmed = List<RampId>()
     for link in @links {
-      low = spans[link.fainter].low + link.lead
+      low = link.lowest_stronger(spans[link.fainter].low)
       if low > spans[link.stronger].high { return false }
       if low > spans[link.stronger].low {
         spans[link.stronger].low = low
@@ -337,7 +350,7 @@ fn Solver.narrow_by_links(self, edit spans: [Span], edit to_visit: Set<Combinati
     }
 
     for link in reverse @links {
-      high = spans[link.stronger].high - link.lead
+      high = link.highest_fainter(spans[link.stronger].high)
       if high < spans[link.fainter].low { return false }
       if high < spans[link.fainter].high {
         spans[link.fainter].high = high

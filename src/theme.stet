@@ -20,7 +20,8 @@ pub data Combination {
   required: Ratio,
 }
 
-// Two colors that are next to each other in a ladder.
+// Two colors that are next to each other in a ladder. If they reach the gap only as their opacities
+// were written, rounding has left them one 255th short of it.
 pub data Rung { fainter: SwatchId, stronger: SwatchId, gap: Points }
 
 pub data Theme { swatches: List<Swatch>, combinations: List<Combination>, rungs: List<Rung> = [] }

@@ -110,7 +110,7 @@ fn ThemeFile.theme(self) -> Theme {
     combinations.append(combinations_of(control, states, swatches, ids))
   }
 
-  Theme { swatches, combinations, rungs: rungs_of(@ladders else [], swatches, ids) }
+  Theme { swatches, combinations, rungs: rungs_of(@ladders else [], @colors, swatches, ids) }
 }
 
 // Each of the ladder's colors has a rung from the one before it, with the ladder's gap.
@@ -124,18 +124,32 @@ spec fn Ladder.is_among(self, rungs: [Rung], swatches: [Swatch]) -> Bool {
   }
 }
 
-fn rungs_of(ladders: [Ladder], swatches: [Swatch], ids: Map<Text, SwatchId>) -> List<Rung> {
+fn rungs_of(
+  ladders: [Ladder],
+  written: Map<Text, CssColor>,
+  swatches: [Swatch],
+  ids: Map<Text, SwatchId>,
+) -> List<Rung> {
   proved require every name, id in ids { is_named(swatches, id, name) }
   claim if succeeds {
     every ladder in ladders { ladder.is_among(result, swatches) }
   }
 
   var rungs = List<Rung>()
-  for at, ladder in ladders { rungs.append(ladder.rungs("ladders[{at}]", swatches, ids)) }
+  for at, ladder in ladders {
+    rungs.append(ladder.rungs("ladders[{at}]", written, swatches, ids))
+  }
+
   rungs
 }
 
-fn Ladder.rungs(self, place: Str, swatches: [Swatch], ids: Map<Text, SwatchId>) -> List<Rung> {
+fn Ladder.rungs(
+  self,
+  place: Str,
+  written: Map<Text, CssColor>,
+  swatches: [Swatch],
+  ids: Map<Text, SwatchId>,
+) -> List<Rung> {
   proved require every name, id in ids { is_named(swatches, id, name) }
   claim if succeeds { @is_among(result, swatches) }
 
@@ -150,7 +164,7 @@ fn Ladder.rungs(self, place: Str, swatches: [Swatch], ids: Map<Text, SwatchId>) 
       and is_named(swatches, rungs[at - 1].stronger, @colors[at])
   }
 
-  for rung in rungs { check_holds(rung, swatches, place) }
+  for rung in rungs { check_holds(rung, written, swatches, place) }
   rungs
 }
 
@@ -162,12 +176,18 @@ fn check_distinct(names: [Text], place: Str) {
   }
 }
 
-fn check_holds(rung: Rung, swatches: [Swatch], place: Str) {
-  if rung.holds(swatches) { return }
+fn check_holds(rung: Rung, written: Map<Text, CssColor>, swatches: [Swatch], place: Str) {
+  if rung.holds(swatches) or holds_as_written(rung, written, swatches) { return }
 
   fainter = json.quote(swatches[rung.fainter].name)
   stronger = json.quote(swatches[rung.stronger].name)
   fail invalid(place, "{stronger} must be at least {rung.gap} points more opaque than {fainter}")
+}
+
+fn holds_as_written(rung: Rung, written: Map<Text, CssColor>, swatches: [Swatch]) -> Bool {
+  fainter = written[swatches[rung.fainter].name].exact_opacity()
+  stronger = written[swatches[rung.stronger].name].exact_opacity()
+  stronger.is_above(fainter, rung.gap)
 }
 
 fn combinations_of(
