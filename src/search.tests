@@ -418,6 +418,28 @@ test "a fix doesn't lose to an earlier one whose control isn't named" {
     == "#949494 #ffffff #555555 #000000"
 }
 
+// With little effort, even a small theme shows whether the copies use any of it up.
+test "a repeated state changes no color, and gets its original's reason" (seed: u64) {
+  (theme, curve) = (tight_theme(seed, 40, is_faint: seed % 2 == 0), Curve())
+  var rng = random.new(seed), originals = List<CombinationId>()
+  for id in 0..theme.combinations.size {
+    originals.push(id)
+    for _ in 0..rng.below(6) { originals.push(rng.below(id + 1)) }
+  }
+
+  combinations = List.filled_by(originals.size, id => {
+    Combination { ..theme.combinations[originals[id]], control: "control{id}" }
+  })
+
+  effort = Effort { to_find: 1 + rng.below(200), to_improve: rng.below(200) }
+  once = propose(theme, 25, curve, effort, 10)
+  repeated = propose(Theme { ..theme, combinations }, 25, curve, effort, 10)
+  expect palette(repeated) == palette(once)
+  for id, original in originals {
+    expect repeated.reasons.get(id) == once.reasons.get(original)
+  }
+}
+
 // Each of these colors has mixes that are nearer than the mix before them.
 test "whatever ratio a mix reaches, text gets the nearest mix that does" {
   (ink, paper) = each(("#fe83d4", "black"), ("#e1fc67", "black"), ("#01310a", "white"))
