@@ -20,6 +20,7 @@ None. The owner has settled the earlier ones, and their answers are under "Other
 10. Naming every control gives the same report, saved theme and exit code as naming none.
 11. If the named controls already pass, a repair changes no color.
 12. A ladder that holds as I wrote it is never refused, and neither is a theme that a repair saved.
+13. Without `--only`, repeating an earlier state never changes the colors proposed.
 
 ## Other rules
 - Layers are blended as an 8-bit sRGB compositor does it: bottom first, with each result rounded to

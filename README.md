@@ -45,6 +45,10 @@ For each failure that's left, `repair` says that nothing within your limits fixe
 gave up, or that it can be fixed only in place of another fix. To choose that one, put it first in
 the file.
 
+A state that repeats an earlier one's background, text, overlay and ratio makes no difference to the
+colors proposed for the whole theme, and little to the time. Every copy is still listed and counted,
+and one that fails gets its original's reason.
+
 `--only CONTROL` has either command work on just that control, and may be given several times. A name
 has to match exactly, with its case. Here the button is fixed, and two other failures are left alone:
 

@@ -43,29 +43,34 @@ pub fn propose(
     every id, swatch in theme.swatches { result.repair.after.swatches[id].color == swatch.color }
   }
 
-  var targets = List<CombinationId>()
+  // The search never sees a repeated state, which would use up its work and add no requirement.
+  (distinct, distinct_ids) = theme.without_repeats()
+  var failures = List<CombinationId>()
   for id, combination in theme.combinations {
-    invariant if has_nothing_to_fix { targets.is_empty() }
+    invariant if has_nothing_to_fix { failures.is_empty() }
 
-    if scope.covers(combination) and not theme.passes(combination, curve) { targets.push(id) }
+    if scope.covers(combination) and not theme.passes(combination, curve) { failures.push(id) }
   }
 
-  (palette, gave_up_on) = if targets.is_empty() {
+  targets = Set.of(failures.map(id => distinct_ids[id])).keys()
+  (palette, gave_up_on) = if failures.is_empty() {
     (theme.swatches.map(swatch => swatch.color), Set<CombinationId>())
   } else {
-    solver = Solver(theme, max_distance, max_opacity, curve, effort)
-    leaves_failures = targets.size < theme.failure_count(curve)
+    solver = Solver(distinct, max_distance, max_opacity, curve, effort)
+    leaves_failures = failures.size < theme.failure_count(curve)
     fix_in_order(solver, targets, theme.swatches.size, tries_nearby: leaves_failures)
   }
 
   moves = List.filled_by(palette.size, id => Move(theme.swatches[id].color, palette[id], curve))
-  prove if targets.is_empty() {
+  prove if failures.is_empty() {
     every id, swatch in theme.swatches { moves[id].end == swatch.color }
   }
 
   repair = Repair.checked(theme, moves, max_distance, max_opacity, curve)
     else panic("the solver keeps every lock, floor, ladder and limit")
-  Proposal { repair, scope, reasons: reasons_for_failures(repair, targets, gave_up_on, effort) }
+  reasons = reasons_for_failures(repair, distinct, targets, gave_up_on, effort)
+  unfixed = failures.filter(id => reasons.has(distinct_ids[id]))
+  Proposal { repair, scope, reasons: Map.of(unfixed, id => (id, reasons[distinct_ids[id]])) }
 }
 
 // Returns the new palette, and the targets that the search gave up on.
@@ -106,16 +111,17 @@ fn gives_up_on(edit solver: Solver, target: CombinationId, tries_nearby: Bool) -
 // A fix that was ruled out had to keep the fixes before it, so this tries each one without them.
 fn reasons_for_failures(
   repair: Repair,
+  distinct: Theme,
   targets: [CombinationId],
   gave_up_on: Set<CombinationId>,
   effort: Effort,
 ) -> Map<CombinationId, Reason> {
   any_fix_will_do = Effort { ..effort, to_improve: 0 }
   var solver =
-    Solver(repair.before, repair.max_distance, repair.max_opacity, repair.curve, any_fix_will_do)
+    Solver(distinct, repair.max_distance, repair.max_opacity, repair.curve, any_fix_will_do)
   var reasons = Map<CombinationId, Reason>()
   for id in targets {
-    if repair.status(repair.before.combinations[id]) is not :failing { continue }
+    if repair.status(distinct.combinations[id]) is not :failing { continue }
 
     outcome: Outcome = if gave_up_on.has(id) { :gave_up } else { solver.rehearse_fix(id) }
     reasons[id] = match outcome {

@@ -89,6 +89,18 @@ pub fn Combination.paint_bounds(self, bounds_of: fn(SwatchId) -> Bounds) -> (Bou
   (text, background)
 }
 
+// Returns the theme with its combinations unnamed, and with only the first of any that are then the
+// same. It also returns the position in that theme of each of this one's combinations.
+pub fn Theme.without_repeats(self) -> (Theme, List<Size>) {
+  var firsts = Map<Combination, Size>(), positions = List<Size>()
+  for combination in @combinations {
+    unnamed = Combination { ..copy combination, control: "", state: "" }
+    positions.push(firsts.get_or_insert(unnamed, firsts.size))
+  }
+
+  (Theme { ..self, combinations: firsts.keys() }, positions)
+}
+
 pub fn Theme.pixels(self, combination: Combination) -> Pixels {
   // **The pixels are the layers, blended in order.** Only the text's own layer sets the two apart.
   spec base = @swatches[combination.base].color

@@ -57,3 +57,20 @@ test "colors within their bounds give pixels within theirs" (seed: u64) {
     }
   }
 }
+
+test "a state is a repeat only if its background, text, overlay and ratio are all the same" {
+  first = Combination { ..text_on(0, 1, 3), below_text: [2, 3] }
+  combinations: List<Combination> = [
+    first,
+    Combination { ..first, base: 0 },
+    Combination { ..first, control: "menu", state: "open" },
+    Combination { ..first, below_text: [3, 2] },
+    Combination { ..first, below_text: [2], above_text: [3] },
+    Combination { ..first, text: 2 },
+    Combination { ..first, required: 3.001 },
+    Combination { ..first, base: 0 },
+  ]
+
+  (distinct, positions) = Theme { swatches: [], combinations }.without_repeats()
+  expect positions == [0, 1, 0, 2, 3, 4, 5, 1] and distinct.combinations.size == 6
+}
