@@ -808,3 +808,66 @@ test "naming every control repairs and saves as naming none does" with scenarios
     expect read_file("named.json") is some(saved) and read_file("whole.json") == saved
   })
 }
+
+const deep_button = `
+  {
+    "colors": {
+      "base": "#f3f3f3", "layer": "#ffffff80", "card": "#ffffffb3", "card2": "#f6f6f680",
+      "off": "#f9f9f94d", "ink": "#0000005c"
+    },
+    "controls": {"button": {
+      "disabled": {"background": ["base", "layer", "card", "card2", "off"], "text": "ink", "ratio": 3}
+    }}
+  }
+  `
+
+test "text on many free layers just gets the opacity that it needs" with scenarios {
+  stdout = """
+    color  from       to         distance  opacity
+    ink    #0000005c  #0000006c      0.00    +6.28
+
+    result  control  state     before  after  needs
+    fixed   button   disabled   2.513  3.032  3.000
+
+    Failing combinations: 0 of 1 after the repair, 1 before
+
+    """
+  with_tool(() => {
+    write_file("theme.json", deep_button)
+    expect run_command("repair theme.json --max-opacity 25") == CommandResult { stdout }
+  })
+}
+
+const teal_link = `
+  {
+    "colors": {
+      "white": "#f7fefa", "page": "#fffcff", "bar": "#5a585a", "veil": "#ffffff37", "teal": "#698f99"
+    },
+    "controls": {
+      "link": {"bar": {"background": ["bar"], "text": "teal", "ratio": 4.5}},
+      "title": {
+        "big": {"background": ["bar"], "text": "white", "ratio": 3},
+        "small": {"background": ["bar"], "text": "white", "ratio": 7}
+      },
+      "hint": {"page": {"background": ["page", "veil"], "text": "teal", "ratio": 3}}
+    }
+  }
+  `
+
+test "a higher limit doesn't turn the page dark, where a darker bar is enough" with scenarios {
+  stdout = """
+    color  from     to       distance
+    bar    #5a585a  #232223     20.95
+
+    result  control  state  before  after  needs
+    fixed   link     bar     2.011  4.522  4.500
+
+    Failing combinations: 0 of 1 after the repair, 1 before
+
+    """
+  with_tool(() => {
+    write_file("theme.json", teal_link)
+    expect run_command("repair theme.json --max-distance 50 --only link")
+      == CommandResult { stdout }
+  })
+}
