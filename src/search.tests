@@ -519,13 +519,17 @@ fn veiled_theme(layers: [Str], required: Ratio) -> Theme {
 }
 
 // Returns the total of the distances and the points, counting 1 more for each changed color.
-fn cost_of_full_repair(theme: Theme, max_opacity: Points) -> Distance {
-  repair = propose(theme, 25, Curve(), max_opacity: max_opacity).repair
-  expect repair.after.failure_count(Curve()) == 0
+fn cost_of(repair: Repair) -> Distance {
   repair.moves.filter(move => move.end != move.start).sum(move => {
     steps = (Int(move.end.alpha()) - move.start.alpha()).abs()
     move.distance + Distance(100 * steps).div(255, :up) + 1
   })
+}
+
+fn cost_of_full_repair(theme: Theme, max_opacity: Points) -> Distance {
+  repair = propose(theme, 25, Curve(), max_opacity: max_opacity).repair
+  expect repair.after.failure_count(Curve()) == 0
+  cost_of(repair)
 }
 
 test "the search doesn't lose its way among many opacities" {
@@ -536,4 +540,69 @@ test "the search doesn't lose its way among many opacities" {
     veiled_theme(["#a5c86c", "#ffffff6e", "#ffffffd3", "#66f82674"], 1.45),
   )
   expect cost_of_full_repair(theme, 25) <= cost_of_full_repair(theme, 0)
+}
+
+// Makes the first combination fail by up to this much, in a control of its own. Others may fail
+// too.
+fn single_out_a_failure(edit theme: Theme, percent: Int, edit rng: random.Rng) {
+  actual = theme.ratio(theme.combinations[0], Curve())
+  required = Thousandths.units(actual.units * (101 + rng.below(percent)) / 100)
+  theme.combinations[0].required = min(required, 21)
+  theme.combinations[0].control = "lone"
+}
+
+// Returns none if that failure isn't fixed.
+fn cost_of_lone_fix(
+  theme: Theme,
+  max_distance: Distance,
+  max_opacity: Points,
+  effort: Effort,
+) -> Distance? {
+  repair = propose(theme, max_distance, Curve(), effort, max_opacity, Scope(theme, ["lone"])).repair
+  if repair.status(theme.combinations[0]) is :failing { none } else { cost_of(repair) }
+}
+
+// This runs out on a small theme, as the usual effort does on a large one.
+fn scant_effort(edit rng: random.Rng) -> Effort {
+  Effort { to_find: 1 + rng.below(100), to_improve: rng.below(100) }
+}
+
+test "a lone failure's fix is no larger than any that changes a single color" (seed: u64) {
+  var rng = random.new(seed), theme = tight_theme(seed, 40, is_faint: seed % 2 == 0)
+  single_out_a_failure(edit theme, 20, edit rng)
+  limits: List<(Distance, Points)> = [(100, 0), (25, 2), (8, 8), (1, 100)]
+  ((max_distance, max_opacity), curve) = (limits[rng.below(limits.size)], Curve())
+  found = cost_of_lone_fix(theme, max_distance, max_opacity, scant_effort(edit rng))
+
+  for free_id in 0..theme.swatches.size {
+    var others_locked = copy theme
+    for id, edit swatch in others_locked.swatches {
+      if id != free_id { swatch.is_locked = true }
+    }
+
+    for variant in harmless_variants(others_locked, max_distance, curve, max_opacity) {
+      if variant.theme.passes(theme.combinations[0], curve) {
+        expect found is some(cost) and cost <= variant.cost
+      }
+    }
+  }
+}
+
+test "a lone failure's fix is no larger than it is under narrower limits" (seed: u64) {
+  var rng = random.new(seed), theme = tight_theme(seed, 20, is_faint: seed % 2 == 0)
+  single_out_a_failure(edit theme, 100, edit rng)
+  effort = scant_effort(edit rng)
+  max_distance = Distance(rng.below(60))
+  max_opacity: Points = Hundredths(rng.below(40))
+  found = cost_of_lone_fix(theme, max_distance, max_opacity, effort)
+
+  narrower = [
+    cost_of_lone_fix(theme, 0, max_opacity, effort),
+    cost_of_lone_fix(theme, max_distance, 0, effort),
+    cost_of_lone_fix(theme, min(max_distance, 25), max_opacity, effort),
+  ]
+
+  if narrower.filter_map(cost => cost).min() is some(least) {
+    expect found is some(cost) and cost <= least
+  }
 }
