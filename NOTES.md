@@ -21,6 +21,8 @@ None. The owner has settled the earlier ones, and their answers are under "Other
 11. If the named controls already pass, a repair changes no color.
 12. A ladder that holds as I wrote it is never refused, and neither is a theme that a repair saved.
 13. Without `--only`, repeating an earlier state never changes the colors proposed.
+14. A lone failure that one color can fix, within my limits and spoiling nothing, is fixed by a change
+    no larger than that.
 
 ## Other rules
 - Layers are blended as an 8-bit sRGB compositor does it: bottom first, with each result rounded to
@@ -40,8 +42,11 @@ None. The owner has settled the earlier ones, and their answers are under "Other
   that isn't a control's is given in one message, and nothing is printed or saved.
 - A failing ratio is "no worse" if it's no lower to three places, so a fall from 3.9859 to 3.9851
   doesn't count.
-- The work on each failure has a limit, and a whole repair's has none. If `--only` leaves out some
-  failures, the search also tries colors near the current ones before it gives up on a named one.
+- The work on each failure has a limit, apart from what README.md promises a lone one, and a whole
+  repair's has none. If `--only` leaves out some failures, the search also tries colors near the
+  current ones before it gives up on a named one.
+- The search takes a state and its copies as one, with `--only` too. So a failure is still a lone one
+  if the only other selected failures are its copies.
 - A color is read as four 8-bit sRGB channels, so an opacity of 0.5 is 128/255, and a CSS color
   outside sRGB is clipped to it. An opacity of 0.999 is then opaque, and 0.001 fully transparent.
 - Ratios are rounded down to three places, and distances up to two.

@@ -41,6 +41,15 @@ needs more opacity, and a ladder takes the dim text up with it:
 Pixels and `--max-opacity` are measured in whole 255ths, so a saved opacity can look a fraction of a
 point off. For example, 0.5 is read as 128/255, and 3.53 points more than that is saved as 0.537.
 
+A change's size is its distances and points, plus 1 for each changed color. If just one of the
+selected combinations fails, and any of these would fix it, the repair does, by a change no larger:
+- changing a single color within your limits, spoiling nothing
+- the same command with `--max-distance 0`
+- the same command without `--max-opacity`
+- the same command at the default distance, if yours is higher.
+
+Beyond that, the search may miss a fix, or the smallest one.
+
 For each failure that's left, `repair` says that nothing within your limits fixes it, that the search
 gave up, or that it can be fixed only in place of another fix. To choose that one, put it first in
 the file.

@@ -6,6 +6,8 @@ import ./libm { Libm }
 // From black to white is 100, and 2 is about the least that people notice.
 pub type Distance = Decimal(2)
 
+pub const default_limit: Distance = 25
+
 type Vector = [F64; 3]
 
 const light_to_cones: [Vector; 3] = [

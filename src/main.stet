@@ -29,10 +29,14 @@ data CheckOptions {
 }
 
 data RepairOptions {
-  only: List<cli.AnyText>,         // fix just the named control, and spoil no other
-  max_distance: MaxDistance = 25,  // how far a color may move, where black to white is 100
-  max_opacity: Points = 0,         // how many percentage points a color's opacity may move
-  out: cli.File?,                  // save the repaired theme in this file
+  // fix just the named control, and spoil no other
+  only: List<cli.AnyText>,
+  // how far a color may move, where black to white is 100
+  max_distance: MaxDistance = distance.default_limit,
+  // how many percentage points a color's opacity may move
+  max_opacity: Points = 0,
+  // save the repaired theme in this file
+  out: cli.File?,
 }
 
 type MaxDistance = Distance where it >= 0, "can't be negative"

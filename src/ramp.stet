@@ -45,6 +45,10 @@ pub fn Ramp.of_opacities(swatch: Swatch, max_opacity: Points) -> Ramp {
   Ramp { shades, original: start - alphas[0] }
 }
 
+pub fn Ramp.position_where(self, matches: fn(Color) -> Bool) -> Position {
+  @shades.find_where(shade => matches(shade.color)) else panic("the color is on the ramp")
+}
+
 // Mixes more and more of `end` into the color. Each mix is rounded to whole channel values before
 // anything is measured.
 fn shades_toward(end: Color, color: Color, max_distance: Distance, curve: Curve) -> List<Shade> {

@@ -2,7 +2,12 @@ import ./samples { free, locked, text_on }
 import ./solver { Effort }
 
 test "a search that gave up is reported as that" {
-  theme = Theme { swatches: [free("#999999"), free("#dddddd")], combinations: [text_on(0, 1, 3)] }
+  // With a lone failure, the search wouldn't give up on what one color can fix.
+  theme = Theme {
+    swatches: [free("#999999"), free("#dddddd")],
+    combinations: [text_on(0, 1, 3), text_on(1, 0, 3)],
+  }
+
   proposal = search.propose(theme, 25, Curve(), Effort { to_find: 1 })
   expect of_repair(proposal).contains("label    normal  the search gave up, so a fix may exist")
 }

@@ -1,11 +1,13 @@
 // Proposes a repair that fixes the failures in a scope, and spoils nothing in the whole theme.
+part lone_failure
+
 import colors { Color }
 import ./contrast { Curve }
 import ./distance { Distance, Move }
 import ./opacity { Points }
 import ./repair { Repair }
 import ./scope { Scope }
-import ./solver { CombinationId, Effort, Outcome, Solver }
+import ./solver { CombinationId, Effort, Fix, Outcome, Solver }
 import ./theme { Theme }
 
 // How many steps along its ramps each color may move, in each further try at a fix.
@@ -53,11 +55,14 @@ pub fn propose(
   }
 
   targets = Set.of(failures.map(id => distinct_ids[id])).keys()
+  leaves_failures = failures.size < theme.failure_count(curve)
   (palette, gave_up_on) = if failures.is_empty() {
     (theme.swatches.map(swatch => swatch.color), Set<CombinationId>())
+  } else if targets is [target] {
+    lone = LoneFailure { theme: distinct, target, curve, effort, tries_nearby: leaves_failures }
+    (lone.palette(max_distance, max_opacity), Set<CombinationId>())
   } else {
     solver = Solver(distinct, max_distance, max_opacity, curve, effort)
-    leaves_failures = failures.size < theme.failure_count(curve)
     fix_in_order(solver, targets, theme.swatches.size, tries_nearby: leaves_failures)
   }
 
@@ -82,13 +87,13 @@ fn fix_in_order(
 ) -> (List<Color>, Set<CombinationId>) {
   var to_retry = List<CombinationId>()
   for id in targets {
-    if gives_up_on(edit solver, id, tries_nearby) { to_retry.push(id) }
+    if try_to_fix(edit solver, id, tries_nearby) is :gave_up { to_retry.push(id) }
   }
 
   // A search that gave up often succeeds from where the later fixes have left the palette.
   var gave_up_on = Set<CombinationId>()
   for id in to_retry {
-    if gives_up_on(edit solver, id, tries_nearby) { gave_up_on.add(id) }
+    if try_to_fix(edit solver, id, tries_nearby) is :gave_up { gave_up_on.add(id) }
   }
 
   shrink_changes(edit solver, swatch_count)
@@ -97,15 +102,15 @@ fn fix_in_order(
 
 // A failure that's left out has no ratio to spare, so each move forces others, and a search of
 // whole ramps can get lost in a large theme. One that stays near the current colors often doesn't.
-fn gives_up_on(edit solver: Solver, target: CombinationId, tries_nearby: Bool) -> Bool {
-  if solver.fix(target) is not :gave_up { return false }
-  if not tries_nearby { return true }
+fn try_to_fix(edit solver: Solver, target: CombinationId, tries_nearby: Bool) -> Outcome {
+  outcome = solver.fix(target)
+  if outcome is not :gave_up or not tries_nearby { return outcome }
 
   for steps in nearby_steps {
-    if solver.fix_nearby(target, steps) { return false }
+    if solver.fix_nearby(target, steps) { return :solved }
   }
 
-  true
+  :gave_up
 }
 
 // A fix that was ruled out had to keep the fixes before it, so this tries each one without them.

@@ -21,6 +21,9 @@ const cost_of_a_change: Distance = 1
 // theme gets the same repair on every run.
 pub data Effort { to_find: Int = 200_000, to_improve: Int = 20_000 }
 
+// With this, a search never gives up, and finds the cheapest fix. Only a small one can afford it.
+pub const unlimited_effort = Effort { to_find: Int.max_value(), to_improve: Int.max_value() }
+
 // A position in a theme's combinations.
 pub type CombinationId = Size
 
@@ -55,6 +58,8 @@ pub type Solver {
 }
 
 pub type Outcome = solved | impossible | gave_up
+
+pub data Fix { palette: List<Color>, cost: Distance }
 
 pub fn Solver.new(
   theme: Theme,
@@ -134,6 +139,8 @@ pub fn Solver.palette(self) -> List<Color> {
   List.filled_by(@opacity_ramps.size, swatch => @color(swatch, ramp => @positions[ramp]))
 }
 
+pub fn Solver.current_fix(self) -> Fix { Fix { palette: @palette(), cost: @cost(@positions) } }
+
 // Moves any swatches that it takes to make this combination pass, and keeps it passing from then
 // on. If that can't be done, nothing changes.
 pub fn Solver.fix(edit self, target: CombinationId) -> Outcome {
@@ -149,6 +156,29 @@ pub fn Solver.fix_nearby(edit self, target: CombinationId, steps: Size) -> Bool 
   })
 
   @fix_within(target, spans) is :solved
+}
+
+// Returns the cheapest fix that moves no other swatch, or none if there's no such fix.
+pub fn Solver.fix_by_one_color(self, target: CombinationId, swatch: SwatchId) -> Fix? {
+  var trial = Solver { ..copy self, effort: unlimited_effort }
+  if trial.fix_within(target, @spans_freeing([swatch])) is not :solved { return none }
+  trial.current_fix()
+}
+
+// Adopts a fix that's within this solver's limits, or a cheaper one if a search finds any.
+pub fn Solver.fix_from(edit self, target: CombinationId, known: Fix) {
+  @floors[target] = @combinations[target].required
+  for swatch, color in known.palette {
+    @positions[swatch] =
+      @ramps[swatch].position_where(shade => shade.with_alpha(color.alpha()) == color)
+    if @opacity_ramps[swatch] is some(ramp) {
+      @positions[ramp] = @ramps[ramp].position_where(shade => shade.alpha() == color.alpha())
+    }
+  }
+
+  // The extra hundredth leaves a tie to the palette that `fix` would choose.
+  originals = @ramps.map(ramp => ramp.original)
+  _ = @solve(@ramps.map(whole_span), originals, Set.of([target]), cheaper_than: known.cost + 0.01)
 }
 
 fn Solver.fix_within(edit self, target: CombinationId, take spans: List<Span>) -> Outcome {
@@ -198,11 +228,15 @@ pub fn Solver.group_around(self, center: SwatchId) -> List<SwatchId> {
 // Chooses these swatches' colors afresh, with the others held still. Returns true if that made the
 // palette cheaper.
 pub fn Solver.improve(edit self, group: [SwatchId]) -> Bool {
-  var spans = @positions.map(held_at)
-  for ramp in ramps_of(group, @opacity_ramps) { spans[ramp] = whole_span(@ramps[ramp]) }
-
+  spans = @spans_freeing(group)
   originals = @ramps.map(ramp => ramp.original)
   @solve(spans, preferred: originals, watched: Set(), cheaper_than: @cost(@positions)) is :solved
+}
+
+fn Solver.spans_freeing(self, group: [SwatchId]) -> List<Span> {
+  var spans = @positions.map(held_at)
+  for ramp in ramps_of(group, @opacity_ramps) { spans[ramp] = whole_span(@ramps[ramp]) }
+  spans
 }
 
 fn whole_span(ramp: Ramp) -> Span { Span { low: 0, high: ramp.shades.size - 1 } }

@@ -1,0 +1,75 @@
+// Fixes a failure that's the only one in its scope.
+//
+// A search's work is limited, so wider limits can lose it a fix that narrower ones find at once.
+// This works outward from the narrowest limits, and never trades a fix for a costlier one.
+part of search
+
+// Once a fix changes this few colors, a search from scratch seldom beats it, and can take seconds.
+const few_colors = 3
+
+data LoneFailure {
+  theme: Theme,
+  target: CombinationId,
+  curve: Curve,
+  effort: Effort,
+  tries_nearby: Bool,
+}
+
+// Returns the theme's own colors if it finds no fix.
+//
+// On the way, this works out exactly what it would return with a distance of 0, with the default
+// one and with no opacities. So a step must never depend on the limits of a wider one.
+fn LoneFailure.palette(self, max_distance: Distance, max_opacity: Points) -> List<Color> {
+  var distances: List<Distance> = [0, min(distance.default_limit, max_distance), max_distance]
+  distances.dedup()
+
+  var by_shades: Fix? = none, best: Fix? = none
+  for limit in distances {
+    by_shades = @cheapest_fix(limit, 0, known: [by_shades])
+    best = if max_opacity == 0 {
+      by_shades
+    } else {
+      @cheapest_fix(limit, max_opacity, known: [copy by_shades, best])
+    }
+  }
+
+  best?.palette else @theme.swatches.map(swatch => swatch.color)
+}
+
+// Returns a fix that costs no more than any known one, or than any that changes a single color.
+fn LoneFailure.cheapest_fix(
+  self,
+  max_distance: Distance,
+  max_opacity: Points,
+  known: [Fix?],
+) -> Fix? {
+  var solver = Solver(@theme, max_distance, max_opacity, @curve, @effort)
+  layers = @theme.combinations[@target].swatch_ids()
+  fixes = known.filter_map(fix => fix)
+    + layers.filter_map(swatch => solver.fix_by_one_color(@target, swatch))
+
+  is_easy = fixes.min_by(fix => fix.cost) is some(easiest) and @changed_count(easiest) <= few_colors
+  if not is_easy and @fix_from_scratch(solver) is some(fresh) {
+    if fixes.all(fix => fresh.cost <= fix.cost) { return fresh }
+  }
+
+  solver.fix_from(@target, try fixes.min_by(fix => fix.cost))
+  shrink_changes(edit solver, @theme.swatches.size)
+  solver.current_fix()
+}
+
+fn LoneFailure.fix_from_scratch(self, take solver: Solver) -> Fix? {
+  if try_to_fix(edit solver, @target, @tries_nearby) is not :solved { return none }
+
+  shrink_changes(edit solver, @theme.swatches.size)
+  solver.current_fix()
+}
+
+fn LoneFailure.changed_count(self, fix: Fix) -> Int {
+  var count = 0
+  for id, swatch in @theme.swatches {
+    if fix.palette[id] != swatch.color { count += 1 }
+  }
+
+  count
+}
