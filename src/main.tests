@@ -871,3 +871,35 @@ test "a higher limit doesn't turn the page dark, where a darker bar is enough" w
       == CommandResult { stdout }
   })
 }
+
+const four_colors = `
+  {
+    "colors": {"k0": "#9da395", "k1": "#a2a2a2", "k2": "#7c6689", "k3": "#bea3d0"},
+    "controls": {
+      "a": {"s": {"background": ["k0"], "text": "k3", "ratio": 3}},
+      "b": {
+        "s0": {"background": ["k1"], "text": "k2", "ratio": 3},
+        "s2": {"background": ["k2"], "text": "k0", "ratio": 4.5},
+        "s3": {"background": ["k1"], "text": "k3", "ratio": 4.5}
+      }
+    }
+  }
+  `
+
+test "of four opaque colors, two move where three would cost more" with scenarios {
+  stdout = """
+    color  from     to       distance
+    k0     #9da395  #b5baaf      7.55
+    k3     #bea3d0  #6e5e78     24.85
+
+    result  control  state  before  after  needs
+    fixed   a        s       1.152  3.000  3.000
+
+    Failing combinations: 0 of 1 after the repair, 1 before
+
+    """
+  with_tool(() => {
+    write_file("theme.json", four_colors)
+    expect run_command("repair theme.json --only a") == CommandResult { stdout }
+  })
+}
