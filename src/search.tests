@@ -606,3 +606,82 @@ test "a lone failure's fix is no larger than it is under narrower limits" (seed:
     expect found is some(cost) and cost <= least
   }
 }
+
+// Makes a theme of two to four opaque colors, in which each state is one of them on another.
+fn opaque_theme(edit rng: random.Rng) -> Theme {
+  var theme = Theme { swatches: [], combinations: [text_on(0, 1, 1)] }
+  color_count = min(2 + rng.below(8), 4)
+  for _ in 0..color_count {
+    channels = List.filled_by(3, _ => u8(50 + rng.below(160)))
+    theme.swatches.push(free("{colors.rgb(channels[0], channels[1], channels[2])}"))
+  }
+
+  ratios: List<Ratio> = [1.2, 2, 3, 4.5]
+  for _ in 0..rng.below(8) {
+    text = rng.below(color_count)
+    base = (text + 1 + rng.below(color_count - 1)) % color_count
+    theme.combinations.push(text_on(text, base, ratios[rng.below(ratios.size)]))
+  }
+
+  theme
+}
+
+// Puts two more colors under each state's background, where they can't be seen.
+fn with_hidden_layers(take theme: Theme, edit rng: random.Rng) -> Theme {
+  color_count = theme.swatches.size
+  for edit combination in theme.combinations {
+    combination.below_text = [rng.below(color_count), combination.base]
+    combination.base = rng.below(color_count)
+  }
+
+  theme
+}
+
+// Returns true if some palette that costs less than the budget gives each pair its required ratio.
+// It tries every choice for the next color, with the later colors' choices that suit it.
+fn can_pass_for_less(
+  pairs: [Combination],
+  budget: Distance,
+  choices: [List<Shade>],
+  curve: Curve,
+  next: Size = 0,
+) -> Bool {
+  if next == choices.size { return true }
+
+  choices[next].any(choice => {
+    cost: Distance = if choice.distance == 0 { 0 } else { choice.distance + 1 }
+    if cost >= budget { return false }
+
+    var suited = copy choices
+    for pair in pairs {
+      if min(pair.text, pair.base) != next { continue }
+      suited[max(pair.text, pair.base)].retain(
+        other => curve.ratio(choice.color, other.color) >= pair.required
+      )
+    }
+
+    suited.all(left => not left.is_empty())
+      and can_pass_for_less(pairs, budget - cost, suited, curve, next + 1)
+  })
+}
+
+test "a lone failure among up to four opaque colors gets the cheapest repair" (seed: u64) {
+  var rng = random.new(seed), theme = opaque_theme(edit rng)
+  single_out_a_failure(edit theme, 300, edit rng)
+  effort = scant_effort(edit rng)
+  found = cost_of_lone_fix(theme, 25, 0, effort)
+  expect cost_of_lone_fix(with_hidden_layers(theme, edit rng), 25, 0, effort) == found
+
+  // From here on, the others only require what a repair has to leave them.
+  curve = Curve()
+  for id in 1..theme.combinations.size {
+    actual = theme.ratio(theme.combinations[id], curve)
+    theme.combinations[id].required = min(actual, theme.combinations[id].required)
+  }
+
+  choices = theme.swatches.map(swatch => mixes_within(swatch.color, 25, curve))
+  expect not can_pass_for_less(theme.combinations, found else 1000, choices, curve)
+  if found is some(cost) {
+    expect can_pass_for_less(theme.combinations, cost + 0.01, choices, curve)
+  }
+}
