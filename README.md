@@ -48,7 +48,9 @@ selected combinations fails, and any of these would fix it, the repair does, by 
 - the same command without `--max-opacity`
 - the same command at the default distance, if yours is higher.
 
-Beyond that, the search may miss a fix, or the smallest one.
+In a theme of up to four colors, all opaque, such a lone failure gets the smallest change that there
+is at the default limits. Beyond that, with more colors, a translucent one, a higher distance or
+several failures, the search may miss a fix, or the smallest one.
 
 For each failure that's left, `repair` says that nothing within your limits fixes it, that the search
 gave up, or that it can be fixed only in place of another fix. To choose that one, put it first in

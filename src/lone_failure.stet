@@ -7,6 +7,10 @@ part of search
 // Once a fix changes this few colors, a search from scratch seldom beats it, and can take seconds.
 const few_colors = 3
 
+// A theme with no more colors than this, all opaque, is searched in full up to the default
+// distance.
+const tiny_theme_size = 4
+
 data LoneFailure {
   theme: Theme,
   target: CombinationId,
@@ -43,6 +47,8 @@ fn LoneFailure.cheapest_fix(
   max_opacity: Points,
   known: [Fix?],
 ) -> Fix? {
+  if is_tiny(@theme) and max_distance <= distance.default_limit { return @exact_fix(max_distance) }
+
   var solver = Solver(@theme, max_distance, max_opacity, @curve, @effort)
   layers = @theme.combinations[@target].swatch_ids()
   fixes = known.filter_map(fix => fix)
@@ -72,4 +78,28 @@ fn LoneFailure.changed_count(self, fix: Fix) -> Int {
   }
 
   count
+}
+
+fn is_tiny(theme: Theme) -> Bool {
+  theme.swatches.size <= tiny_theme_size
+    and theme.swatches.all(swatch => swatch.color.alpha() == 255)
+}
+
+fn LoneFailure.exact_fix(self, max_distance: Distance) -> Fix? {
+  // The solver would otherwise try each shade of a hidden layer with each shade of the others.
+  visible = Theme { ..@theme, combinations: @theme.combinations.map(top_layers) }
+  var solver = Solver(visible, max_distance, 0, @curve, unlimited_effort)
+  if solver.fix(@target) is :solved { solver.current_fix() } else { none }
+}
+
+// Returns just the layers that show, if they're all opaque.
+fn top_layers(combination: Combination) -> Combination {
+  overlay = combination.above_text.last()
+  Combination {
+    ..combination,
+    base: overlay else combination.below_text.last() else combination.base,
+    below_text: [],
+    text: overlay else combination.text,
+    above_text: [],
+  }
 }

@@ -7,8 +7,8 @@ import ./distance { Distance, Move }
 import ./opacity { Points }
 import ./repair { Repair }
 import ./scope { Scope }
-import ./solver { CombinationId, Effort, Fix, Outcome, Solver }
-import ./theme { Theme }
+import ./solver { CombinationId, Effort, Fix, Outcome, Solver, unlimited_effort }
+import ./theme { Combination, Theme }
 
 // How many steps along its ramps each color may move, in each further try at a fix.
 const nearby_steps: List<Size> = [2, 4, 6, 8, 12, 16, 24, 32]

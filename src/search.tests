@@ -685,3 +685,16 @@ test "a lone failure among up to four opaque colors gets the cheapest repair" (s
     expect can_pass_for_less(theme.combinations, cost + 0.01, choices, curve)
   }
 }
+
+test "text under an opaque overlay can't be fixed, and doesn't hold back another fix" {
+  covered = Combination { ..text_on(0, 1, 3), control: "covered", below_text: [2], above_text: [3] }
+  theme = Theme {
+    swatches: [free("#999999"), free("white"), free("#808080"), free("#606060")],
+    combinations: [covered, text_on(0, 1, 4.5)],
+  }
+
+  expect palette(propose(theme, 25, Curve(), scope: Scope(theme, ["covered"])))
+    == "#999999 #ffffff #808080 #606060"
+  expect palette(propose(theme, 25, Curve(), scope: Scope(theme, ["label"])))
+    == "#767676 #ffffff #808080 #606060"
+}
