@@ -151,10 +151,14 @@ before it printed or saved anything. It isn't proved that a repair finds a fix, 
   with three free colors at a distance of 1, two at 5, and one at 25 and 100. With ladders, it's
   tried on three opacities at 2 points, two at 7.5 and one at 100, and on small moves of both kinds.
   The same is tried with only some controls named.
-  With several failures, or one whose many layers can all move, its changes may not be the smallest.
-  It limits its work on each, and says so if it gives up. Two facts that it rests on are proved:
-  lightening a layer never darkens a channel of a pixel, and its bounds on a single blend hold for
-  every color and opacity in their ranges.
+  It limits its work on each failure, and says so if it gives up. Two facts that it rests on are
+  proved: lightening a layer never darkens a channel of a pixel, and its bounds on a single blend
+  hold for every color and opacity in their ranges.
+- What's promised above for a lone failure, and for repeated states. That's tried on random themes,
+  with the search's work cut short, against every single color, the narrower limits, and every
+  palette of four opaque colors.
+- That a ladder's step is accepted exactly when it reaches its gap in 255ths or as it's written, and
+  that a saved repair is accepted in turn.
 
 `stet prove` checks the proofs, and `stet test --scripts` runs the tests, apart from slow/tangled.py.
 The Python ones need python3.
@@ -164,9 +168,12 @@ and 20,000 in half a minute. The smaller size takes a minute if many overlays ti
 together. If most of its requirements can't be met, it can take three minutes, or ten with those
 overlays, and the search gives up on many of them.
 
-With `--max-opacity 25`, a desktop theme of 25 colors and 90 combinations takes a second or two at
-most. Large themes that can be repaired take about three times as long as without it.
+With `--max-opacity 25`, a desktop theme of 25 colors and 90 combinations usually takes a second or
+two, or about seven if its layers are deep and most of it fails. A lone failure in it takes about a
+second at most, or a few at higher limits. Large themes that can be repaired take about three times
+as long as without the option.
 
 `--only` doesn't always make a repair quicker. The failures that it leaves out mustn't get worse, so
 where thousands of tight combinations share their colors, one fix can force changes to half of the
-palette. There the search may give up on a failure that a repair of the whole theme fixes.
+palette, and take half a minute. There the search may give up on a failure that a repair of the whole
+theme fixes.
