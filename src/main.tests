@@ -9,8 +9,9 @@ import ./samples
 
 const desktop: Str = embed "../examples/desktop.json"
 
-fn with_tool(scene: fn()) {
-  scenarios.run(main, autostart: false, files: [("theme.json", desktop)], scene)
+// Runs the scene on a machine that has this theme in theme.json.
+fn with_theme(source: Str, scene: fn()) {
+  scenarios.run(main, autostart: false, files: [("theme.json", source)], scene)
 }
 
 test "check lists the failures" with scenarios {
@@ -21,7 +22,7 @@ test "check lists the failures" with scenarios {
     Failing combinations: 1 of 4
 
     """
-  with_tool(() => {
+  with_theme(desktop, () => {
     expect run_command("check theme.json") == CommandResult { exit_code: 1, stdout }
   })
 }
@@ -37,36 +38,33 @@ test "check --all lists every combination" with scenarios {
     Failing combinations: 1 of 4
 
     """
-  with_tool(() => {
+  with_theme(desktop, () => {
     expect run_command("check theme.json --all") == CommandResult { exit_code: 1, stdout }
   })
 }
 
 test "a theme that passes exits with 0" with scenarios {
-  with_tool(() => {
-    write_file("theme.json", desktop.replace("4.5", "3"))
+  with_theme(desktop.replace("4.5", "3"), () => {
     expect run_command("check theme.json")
       == CommandResult { stdout: "Failing combinations: 0 of 4\n" }
   })
 }
 
 test "a ratio of 4.49999985 fails, and isn't printed as 4.500" with scenarios {
-  with_tool(() => {
-    write_file("theme.json", desktop.replace("#767676", "#9a6c5a"))
+  with_theme(desktop.replace("#767676", "#9a6c5a"), () => {
     stdout = run_command("check theme.json").stdout
     expect stdout.contains("FAIL    button   flat    #9a6c5a  #ffffff     4.499  4.500")
   })
 }
 
 test "a name can't send control characters to the terminal" with scenarios {
-  with_tool(() => {
-    write_file("theme.json", desktop.replace("raised", `\u001b[2J`))
+  with_theme(desktop.replace("raised", `\u001b[2J`), () => {
     expect run_command("check theme.json").stdout.contains("FAIL    button   \u{fffd}[2J")
   })
 }
 
 test "a theme that can't be read exits with 2" with scenarios {
-  with_tool(() => {
+  with_theme(desktop, () => {
     expect run_command("check x")
       == CommandResult { exit_code: 2, stderr: "theme-contrast: x: no such file or folder\n" }
 
@@ -77,7 +75,7 @@ test "a theme that can't be read exits with 2" with scenarios {
 }
 
 test "a reader that goes away ends the tool with 141" with scenarios {
-  with_tool(() => {
+  with_theme(desktop, () => {
     process = start_command("check theme.json")
     process.close_output()
     expect process.wait_for_exit(1m) == 141
@@ -99,7 +97,7 @@ test "repair fixes the button without ruining the menu" with scenarios {
     Failing combinations: 0 of 4 after the repair, 1 before
 
     """
-  with_tool(() => {
+  with_theme(desktop, () => {
     expect run_command("repair theme.json") == CommandResult { stdout }
   })
 }
@@ -115,7 +113,7 @@ test "repair says what it can't fix, and exits with 1" with scenarios {
     Failing combinations: 1 of 4 after the repair, 1 before
 
     """
-  with_tool(() => {
+  with_theme(desktop, () => {
     expect run_command("repair theme.json --max-distance 3.1")
       == CommandResult { exit_code: 1, stdout }
     expect run_command("repair theme.json --max-distance 3.11").exit_code == 0
@@ -125,7 +123,7 @@ test "repair says what it can't fix, and exits with 1" with scenarios {
 
 test "the saved theme has the proposed colors, and passes" with scenarios {
   repaired = desktop.replace("#181c24f0", "#13161df0").replace("#767676", "#6d6d6d")
-  with_tool(() => {
+  with_theme(desktop, () => {
     expect run_command("repair theme.json --out new.json").exit_code == 0
     expect read_file("new.json") is some(saved)
       and theme_file.decode(saved) == theme_file.decode(repaired)
@@ -135,8 +133,7 @@ test "the saved theme has the proposed colors, and passes" with scenarios {
 }
 
 // Repairs the theme, and returns the text of each color in the saved file.
-fn saved_colors(source: Str, exit_code: Int = 0) -> Map<Text, Text> {
-  write_file("theme.json", source)
+fn saved_colors(exit_code: Int = 0) -> Map<Text, Text> {
   expect run_command("repair theme.json --out new.json").exit_code == exit_code
   saved = json.parse(read_file("new.json") else panic("nothing was saved"))
   saved.at("colors").decode<Map<Text, Text>>()
@@ -144,15 +141,14 @@ fn saved_colors(source: Str, exit_code: Int = 0) -> Map<Text, Text> {
 
 test "saving doesn't round or clip a locked color" with scenarios {
   button = each("rgba(0, 0, 0, 0.06)", "color(display-p3 0 1 0 / 20%)")
-  with_tool(() => {
-    expect saved_colors(desktop.replace("#0000000f", button))["button"] == button
+  with_theme(desktop.replace("#0000000f", button), () => {
+    expect saved_colors()["button"] == button
   })
 }
 
 test "saving doesn't round a repaired color's opacity" with scenarios {
-  with_tool(() => {
-    expect saved_colors(desktop.replace("#181c24f0", "rgba(24, 28, 36, 0.94)"))["menu"]
-      == "rgba(19, 22, 29, 0.94)"
+  with_theme(desktop.replace("#181c24f0", "rgba(24, 28, 36, 0.94)"), () => {
+    expect saved_colors()["menu"] == "rgba(19, 22, 29, 0.94)"
   })
 }
 
@@ -207,9 +203,9 @@ test "however colors are written, saving changes only the repaired channels" (se
   var rng = random.new(seed)
   inks = List.filled_by(8, _ => random_spelling(edit rng))
   source = theme_of_inks(inks)
-  with_tool(() => {
+  with_theme(source, () => {
     repair = search.propose(theme_file.decode(source).theme, 25, Curve()).repair
-    saved = saved_colors(source, exit_code: min(repair.after.failure_count(Curve()), 1))
+    saved = saved_colors(exit_code: min(repair.after.failure_count(Curve()), 1))
     for id, ink in inks {
       (css, move) = (saved["{id}"], repair.moves[id])
       expect colors.parse(css) == move.end
@@ -223,7 +219,7 @@ test "however colors are written, saving changes only the repaired channels" (se
 }
 
 test "the supplied theme isn't overwritten" with scenarios {
-  with_tool(() => {
+  with_theme(desktop, () => {
     expect run_command("repair theme.json --out ./theme.json")
       == CommandResult { exit_code: 2, stderr: "theme-contrast: --out can't be the theme itself\n" }
     expect read_file("theme.json") == desktop
@@ -231,13 +227,13 @@ test "the supplied theme isn't overwritten" with scenarios {
 }
 
 test "a theme that can't be saved exits with 3" with scenarios {
-  with_tool(() => {
+  with_theme(desktop, () => {
     expect run_command("repair theme.json --out no/new.json").exit_code == 3
   })
 }
 
 test "whatever fails, the saved theme is whole or isn't there" with scenarios {
-  with_tool(() => check_all_or_nothing("repair theme.json --out new.json"))
+  with_theme(desktop, () => check_all_or_nothing("repair theme.json --out new.json"))
 }
 
 const dim_label = `
@@ -266,8 +262,7 @@ test "more opacity fixes faint text, and is saved" with scenarios {
     Failing combinations: 0 of 1
 
     """
-  with_tool(() => {
-    write_file("theme.json", dim_label)
+  with_theme(dim_label, () => {
     expect run_command("repair theme.json --max-opacity 25 --out fixed.json")
       == CommandResult { stdout }
     expect read_file("fixed.json") is some(saved) and saved.contains(`"rgba(0, 0, 0, 0.541)"`)
@@ -286,20 +281,22 @@ test "a failure that needs a hundredth of a point more names both limits" with s
     Failing combinations: 1 of 1 after the repair, 1 before
 
     """
-  with_tool(() => {
-    write_file("theme.json", dim_label)
+  with_theme(dim_label, () => {
     expect run_command("repair theme.json --max-opacity 10.19")
       == CommandResult { exit_code: 1, stdout }
   })
 }
 
 test "--max-opacity is from 0 to 100, with up to two places" with scenarios {
-  with_tool(() => {
+  with_theme(desktop, () => {
     for limit in ["-0.01", "100.01", "5.001", "5%", "NaN"] {
       expect run_command("repair theme.json --max-opacity {limit}").exit_code == 2
     }
+  })
+}
 
-    write_file("theme.json", dim_label)
+test "--max-opacity is 0 by default, and a reason names it only if it's more" with scenarios {
+  with_theme(dim_label, () => {
     expect run_command("repair theme.json --max-opacity 0") == run_command("repair theme.json")
     expect run_command("repair theme.json").stdout.contains("no shades within 25.00 fix it")
     expect run_command("repair theme.json --max-opacity 0.01").stdout.contains("within 0.01 fix it")
@@ -330,8 +327,7 @@ test "a background's opacity may fall, while an opaque color changes shade" with
     Failing combinations: 0 of 2 after the repair, 2 before
 
     """
-  with_tool(() => {
-    write_file("theme.json", dark_button)
+  with_theme(dark_button, () => {
     expect run_command("repair theme.json --max-distance 5 --max-opacity 15")
       == CommandResult { stdout }
   })
@@ -356,8 +352,7 @@ test "one color may change both its shade and its opacity" with scenarios {
     Failing combinations: 0 of 1 after the repair, 1 before
 
     """
-  with_tool(() => {
-    write_file("theme.json", gray_hint)
+  with_theme(gray_hint, () => {
     expect run_command("repair theme.json --max-distance 6 --max-opacity 9.81")
       == CommandResult { stdout }
   })
@@ -378,8 +373,7 @@ test "a fix moves the next color of its ladder too" with scenarios {
     Failing combinations: 0 of 2 after the repair, 1 before
 
     """
-  with_tool(() => {
-    write_file("theme.json", ladder)
+  with_theme(ladder, () => {
     expect run_command("repair theme.json --max-distance 0 --max-opacity 25")
       == CommandResult { stdout }
   })
@@ -416,8 +410,7 @@ test "no limit lets a fix break a ladder, or show a fully transparent color" wit
     Failing combinations: 2 of 3 after the repair, 2 before
 
     """
-  with_tool(() => {
-    write_file("theme.json", locked_ladder)
+  with_theme(locked_ladder, () => {
     expect run_command("repair theme.json --max-distance 0 --max-opacity 100")
       == CommandResult { exit_code: 1, stdout }
   })
@@ -427,8 +420,7 @@ test "both commands refuse a ladder that's broken already" with scenarios {
   stderr = `theme-contrast: theme.json: "ladders[0]": `
     + `"dim" must be at least 16.48 points more opaque than "placeholder"`
     + "\n"
-  with_tool(() => {
-    write_file("theme.json", ladder.replace("5.1", "16.48"))
+  with_theme(ladder.replace("5.1", "16.48"), () => {
     for command in ["check", "repair"] {
       expect run_command("{command} theme.json") == CommandResult { exit_code: 2, stderr }
     }
@@ -463,8 +455,7 @@ test "a step that holds only as it's written is accepted, and may stay" with sce
     Failing combinations: 0 of 3 after the repair, 1 before
 
     """
-  with_tool(() => {
-    write_file("theme.json", tenths)
+  with_theme(tenths, () => {
     expect run_command("repair theme.json --max-opacity 25") == CommandResult { stdout }
     expect run_command("check theme.json").exit_code == 1
   })
@@ -483,8 +474,7 @@ test "a step whose opacity moves has to reach its gap in 255ths" with scenarios 
     Failing combinations: 0 of 3 after the repair, 1 before
 
     """
-  with_tool(() => {
-    write_file("theme.json", tenths.replace("2.5", "2").replace(`"ratio": 3`, `"ratio": 4.5`))
+  with_theme(tenths.replace("2.5", "2").replace(`"ratio": 3`, `"ratio": 4.5`), () => {
     expect run_command("repair theme.json --max-opacity 25") == CommandResult { stdout }
   })
 }
@@ -493,8 +483,7 @@ test "a step that falls short both ways is refused" with scenarios {
   stderr = `theme-contrast: theme.json: "ladders[0]": `
     + `"dim" must be at least 10.00 points more opaque than "hint"`
     + "\n"
-  with_tool(() => {
-    write_file("theme.json", tenths.replace("2.5", "2").replace("0.6", "0.599"))
+  with_theme(tenths.replace("2.5", "2").replace("0.6", "0.599"), () => {
     for command in ["check", "repair"] {
       expect run_command("{command} theme.json") == CommandResult { exit_code: 2, stderr }
     }
@@ -573,8 +562,7 @@ test "a ladder that holds as written is accepted, and so is its saved repair" (s
   source = ladder_of_inks(inks, gap)
     .replace(`["paper", "0"]`, `["paper"]`)
     .replace(`"ratio": 2`, "\"ratio\": {2 + rng.below(4)}")
-  with_tool(() => {
-    write_file("theme.json", source)
+  with_theme(source, () => {
     for limits in ["--max-opacity 0", "--max-opacity 5", "--max-opacity 50 --max-distance 0"] {
       repaired = run_command("repair theme.json --out new.json {limits}")
       checked = run_command("check new.json")
@@ -586,10 +574,6 @@ test "a ladder that holds as written is accepted, and so is its saved repair" (s
 
 const three_controls: Str = embed "../examples/controls.json"
 
-fn with_three_controls(scene: fn()) {
-  scenarios.run(main, autostart: false, files: [("theme.json", three_controls)], scene)
-}
-
 test "check --only lists and counts just that control" with scenarios {
   stdout = """
     result  control  state   text     background  ratio  needs
@@ -598,7 +582,7 @@ test "check --only lists and counts just that control" with scenarios {
     Failing combinations: 1 of 1
 
     """
-  with_three_controls(() => {
+  with_theme(three_controls, () => {
     expect run_command("check theme.json --only link") == CommandResult { exit_code: 1, stdout }
     expect run_command("check theme.json --only link --all")
       == CommandResult { exit_code: 1, stdout }
@@ -606,7 +590,7 @@ test "check --only lists and counts just that control" with scenarios {
 }
 
 test "check exits with 0 if the named control passes, though another fails" with scenarios {
-  with_tool(() => {
+  with_theme(desktop, () => {
     expect run_command("check theme.json --only menu")
       == CommandResult { stdout: "Failing combinations: 0 of 2\n" }
   })
@@ -621,7 +605,7 @@ test "check keeps the file's order, however the controls are named" with scenari
     Failing combinations: 2 of 2
 
     """
-  with_three_controls(() => {
+  with_theme(three_controls, () => {
     expect run_command("check theme.json --only entry --only link --only entry")
       == CommandResult { exit_code: 1, stdout }
     expect run_command("check theme.json --all --only link --only entry --only button")
@@ -631,8 +615,7 @@ test "check keeps the file's order, however the controls are named" with scenari
 
 test "a control can be named whatever it's called" with scenarios {
   name = each("", "-x", "--all", "a,b", " tool bar ", "é")
-  with_three_controls(() => {
-    write_file("theme.json", three_controls.replace(`"entry"`, json.quote(name)))
+  with_theme(three_controls.replace(`"entry"`, json.quote(name)), () => {
     checked = run_command("check theme.json --only '{name}'")
     expect checked.exit_code == 1
       and checked.stdout.ends_with("4.500\n\nFailing combinations: 1 of 1\n")
@@ -642,7 +625,7 @@ test "a control can be named whatever it's called" with scenarios {
 test "a name that isn't exactly a control's is refused" with scenarios {
   name = each("Link", "lin", "link ", "", "gray", "flat", "link,entry")
   stderr = "theme-contrast: --only: there's no control named \"{name}\"\n"
-  with_three_controls(() => {
+  with_theme(three_controls, () => {
     for command in ["check", "repair", "repair --out new.json"] {
       expect run_command("{command} theme.json --only button --only '{name}'")
         == CommandResult { exit_code: 2, stderr }
@@ -654,7 +637,7 @@ test "a name that isn't exactly a control's is refused" with scenarios {
 
 test "each unknown name is given once, whatever their order" with scenarios {
   stderr = "theme-contrast: --only: there's no control named \"menu\" or \"tab\"\n"
-  with_three_controls(() => {
+  with_theme(three_controls, () => {
     expect run_command("check theme.json --only tab --only link --only menu --only tab")
       == CommandResult { exit_code: 2, stderr }
   })
@@ -664,8 +647,7 @@ test "a mistake in a control that isn't named is still refused" with scenarios {
   (command, name) = (each("check", "repair"), each("button", "unknown"))
   stderr =
     `theme-contrast: theme.json: "controls.entry.empty": there's no color named "ghost"` + "\n"
-  with_three_controls(() => {
-    write_file("theme.json", three_controls.replace(`"text": "hint"`, `"text": "ghost"`))
+  with_theme(three_controls.replace(`"text": "hint"`, `"text": "ghost"`), () => {
     expect run_command("{command} theme.json --only {name}")
       == CommandResult { exit_code: 2, stderr }
   })
@@ -701,7 +683,7 @@ test "repair --only fixes just that control, and saves the whole theme" with sce
     Failing combinations: 0 of 2
 
     """
-  with_three_controls(() => {
+  with_theme(three_controls, () => {
     expect run_command("repair theme.json --only button --out fixed.json")
       == CommandResult { stdout }
     expect read_file("fixed.json") is some(saved)
@@ -729,7 +711,7 @@ test "a repair of several controls is reported in the file's order" with scenari
     Failing combinations: 1 of 2 after the repair, 2 before
 
     """
-  with_three_controls(() => {
+  with_theme(three_controls, () => {
     expect run_command("repair theme.json --only entry --only link --only entry")
       == CommandResult { exit_code: 1, stdout }
   })
@@ -746,7 +728,7 @@ test "a named control may be fixed by opacity" with scenarios {
     Failing combinations: 0 of 1 after the repair, 1 before
 
     """
-  with_three_controls(() => {
+  with_theme(three_controls, () => {
     expect run_command("repair theme.json --only entry --max-opacity 25")
       == CommandResult { stdout }
   })
@@ -765,7 +747,7 @@ test "fixing the button alone still doesn't ruin the menu" with scenarios {
     Failing combinations: 0 of 2 after the repair, 1 before
 
     """
-  with_tool(() => {
+  with_theme(desktop, () => {
     expect run_command("repair theme.json --only button") == CommandResult { stdout }
   })
 }
@@ -785,14 +767,13 @@ test "the button stays failing if its fix would spoil a menu that isn't named" w
   source = desktop
     .replace(`["window", "button"],` + "\n", `["window", "button", "menu"],`)
     .replace(`"ratio": 3`, "\"ratio\": {menu_needs}")
-  with_tool(() => {
-    write_file("theme.json", source)
+  with_theme(source, () => {
     expect run_command("repair theme.json --only button") == CommandResult { exit_code: 1, stdout }
   })
 }
 
 test "a repair of a control that passes changes no color" with scenarios {
-  with_tool(() => {
+  with_theme(desktop, () => {
     expect run_command("repair theme.json --only menu --max-opacity 25 --out new.json")
       == CommandResult { stdout: "Failing combinations: 0 of 2 after the repair, 0 before\n" }
     expect read_file("new.json") is some(saved)
@@ -802,7 +783,7 @@ test "a repair of a control that passes changes no color" with scenarios {
 
 test "naming every control repairs and saves as naming none does" with scenarios {
   command = "repair theme.json --max-opacity {each(0, 25)}"
-  with_three_controls(() => {
+  with_theme(three_controls, () => {
     expect run_command("{command} --only link --only entry --only button --out named.json")
       == run_command("{command} --out whole.json")
     expect read_file("named.json") is some(saved) and read_file("whole.json") == saved
@@ -832,8 +813,7 @@ test "text on many free layers just gets the opacity that it needs" with scenari
     Failing combinations: 0 of 1 after the repair, 1 before
 
     """
-  with_tool(() => {
-    write_file("theme.json", deep_button)
+  with_theme(deep_button, () => {
     expect run_command("repair theme.json --max-opacity 25") == CommandResult { stdout }
   })
 }
@@ -865,8 +845,7 @@ test "a higher limit doesn't turn the page dark, where a darker bar is enough" w
     Failing combinations: 0 of 1 after the repair, 1 before
 
     """
-  with_tool(() => {
-    write_file("theme.json", teal_link)
+  with_theme(teal_link, () => {
     expect run_command("repair theme.json --max-distance 50 --only link")
       == CommandResult { stdout }
   })
@@ -898,8 +877,7 @@ test "of four opaque colors, two move where three would cost more" with scenario
     Failing combinations: 0 of 1 after the repair, 1 before
 
     """
-  with_tool(() => {
-    write_file("theme.json", four_colors)
+  with_theme(four_colors, () => {
     expect run_command("repair theme.json --only a") == CommandResult { stdout }
   })
 }
