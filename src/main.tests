@@ -5,7 +5,7 @@ import random
 import server/scenarios {
   CommandResult, check_all_or_nothing, read_file, run_command, start_command, write_file,
 }
-import ./samples
+import ./inks { ladder_of_inks, random_gray_ink, random_ink, theme_of_inks, written_gap }
 
 const desktop: Str = embed "../examples/desktop.json"
 
@@ -152,56 +152,10 @@ test "saving doesn't round a repaired color's opacity" with scenarios {
   })
 }
 
-// A color's CSS, and the part of that which gives its opacity, unless it's in hex or has none.
-data Spelling { css: Text, opacity: Text? = none }
-
-fn random_spelling(edit rng: random.Rng) -> Spelling {
-  (a, b, c) = (F64(rng.below(1000)) / 10.0, rng.below(100), rng.below(100))
-  words: List<Text> = [
-    "Gray",
-    "transparent",
-    "#{rng.below(0x10000).hex(4)}",
-    "#{rng.below(0x1000000).hex(6)}",
-  ]
-  if rng.below(4) == 0 { return Spelling { css: words[rng.below(words.size)] } }
-
-  starts: List<Text> = [
-    "rgba({a}, {b}, {c}",
-    "HSLA({a},{b}%,{c}%",
-    "rgb({a}% {b}% {c}%",
-    "hwb({a} {b}% {c}%",
-    "lab({a} {b} -{c}",
-    "oklch({a}% {b}% {c}",
-    "color(display-p3 {a}% {b}% {c}%",
-  ]
-
-  start = starts[rng.below(starts.size)]
-  if rng.below(4) == 0 { return Spelling { css: "{start})" } }
-
-  var opacities: List<Text> = ["0.{rng.below(1000)}", "{rng.below(101)}%", ".9995", "7e-1"]
-  if not start.contains(",") { opacities.push("none") }
-  opacity = opacities[rng.below(opacities.size)]
-  (separator, gap) = (if start.contains(",") { "," } else { "/" }, " ".repeat(rng.below(2)))
-  Spelling { css: "{start}{gap}{separator}{gap}{opacity}{gap})", opacity }
-}
-
-// Has each ink as text on white. Their names are their positions, and the first is locked.
-fn theme_of_inks(inks: [Spelling]) -> Text {
-  var palette = "", states = List<Text>()
-  for id, ink in inks {
-    palette.add("\"{id}\": \"{ink.css}\", ")
-    states.push(`"ID": {"background": ["paper"], "text": "ID", "ratio": 2}`.replace("ID", "{id}"))
-  }
-
-  `{"colors": {INKS "paper": "white"}, "locked": ["paper", "0"], "controls": {"label": {STATES}}}`
-    .replace("INKS", palette)
-    .replace("STATES", states.join(", "))
-}
-
 test "however colors are written, saving changes only the repaired channels" (seed: u64)
     with scenarios {
   var rng = random.new(seed)
-  inks = List.filled_by(8, _ => random_spelling(edit rng))
+  inks = List.filled_by(8, _ => random_ink(edit rng))
   source = theme_of_inks(inks)
   with_theme(source, () => {
     repair = search.propose(theme_file.decode(source).theme, 25, Curve()).repair
@@ -490,74 +444,11 @@ test "a step that falls short both ways is refused" with scenarios {
   })
 }
 
-// Every opacity that these tests write is a whole number of these parts, even in hex.
-const opacity_parts = 255 * 100_000
-
-data WrittenInk { css: Text, parts: Int }
-
-fn WrittenInk.alpha(self) -> Int { samples.color(@css).alpha() }
-
-// Draws an opacity, which is often a round one, and one of the ways to write it.
-fn random_ink(edit rng: random.Rng) -> WrittenInk {
-  alpha = rng.below(256)
-  unusual = [
-    WrittenInk { css: "#404040{alpha.hex(2)}", parts: alpha * 100_000 },
-    WrittenInk { css: "#4446", parts: 0x66 * 100_000 },
-    WrittenInk { css: "rgb(64, 64, 64)", parts: opacity_parts },
-    WrittenInk { css: "rgb(64 64 64 / 105%)", parts: opacity_parts },
-    WrittenInk { css: "rgb(64 64 64 / -0.05)", parts: 0 },
-    WrittenInk { css: "rgb(64 64 64 / none)", parts: 0 },
-    WrittenInk { css: "transparent", parts: 0 },
-  ]
-
-  if rng.below(4) == 0 { return unusual[rng.below(unusual.size)] }
-
-  step = [1, 100, 1000, 10_000][rng.below(4)]
-  digits = step * rng.below(100_000 / step)
-  spellings: List<Text> = [
-    "rgba(64, 64, 64, 0.{digits.zero_pad(5)})",
-    "hsla(0,0%,25%,.{digits.zero_pad(5)}{"0".repeat(40)})",
-    "rgb(64 64 64 / {digits / 1000}.{(digits % 1000).zero_pad(3)}% )",
-    "oklch(37% 0 0/+{digits}E-5)",
-    "rgb(64 64 64 / 0.{digits.zero_pad(5)}e+2%)",
-  ]
-
-  WrittenInk { css: spellings[rng.below(spellings.size)], parts: 255 * digits }
-}
-
-// The gap is in hundredths of a point.
-fn ladder_of_inks(inks: [WrittenInk], gap: Int) -> Text {
-  names = json.encode(List.filled_by(inks.size, id => "{id}"))
-  ladders = "\"ladders\": [\{\"colors\": {names}, \"gap\": {opacity.Hundredths.units(gap)}}]"
-  theme_of_inks(inks.map(ink => Spelling { css: ink.css }))
-    .replace(`"controls"`, "{ladders}, \"controls\"")
-}
-
-fn written_gap(fainter: WrittenInk, stronger: WrittenInk) -> Int {
-  (10_000 * (stronger.parts - fainter.parts)).floor_div(opacity_parts)
-}
-
-fn is_accepted(source: Str) -> Bool {
-  _ = theme_file.decode(source) catch _ { return false }
-  true
-}
-
-test "a step is accepted exactly when it reaches its gap as written or in 255ths" (seed: u64) {
-  var rng = random.new(seed)
-  for _ in 0..20 {
-    (fainter, stronger) = (random_ink(edit rng), random_ink(edit rng))
-    rounded_gap = (10_000 * (stronger.alpha() - fainter.alpha())).floor_div(255)
-    widest = max(written_gap(fainter, stronger), rounded_gap)
-    for gap in [0, widest, widest + 1].filter(gap => 0 <= gap <= 10_000) {
-      expect is_accepted(ladder_of_inks([fainter, stronger], gap)) == (gap <= widest)
-    }
-  }
-}
-
 test "a ladder that holds as written is accepted, and so is its saved repair" (seed: u64)
     with scenarios {
   var rng = random.new(seed)
-  inks = List.filled_by(2 + rng.below(3), _ => random_ink(edit rng)).sorted_by(ink => ink.parts)
+  inks =
+    List.filled_by(2 + rng.below(3), _ => random_gray_ink(edit rng)).sorted_by(ink => ink.parts())
   gap = List.filled_by(inks.size - 1, at => written_gap(inks[at], inks[at + 1])).sorted()[0]
   source = ladder_of_inks(inks, gap)
     .replace(`["paper", "0"]`, `["paper"]`)

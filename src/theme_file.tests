@@ -1,3 +1,5 @@
+import random
+import ./inks { gap_in_255ths, ladder_of_inks, random_gray_ink, written_gap }
 import ./samples { Rgb, color }
 
 const sample = `
@@ -136,6 +138,17 @@ test "a ladder that's broken already is refused, with the two colors" {
     == `"ladders[0]": "ink" must be at least 80.01 points more opaque than "tint"`
   expect ladder_refusal(two_ladders + `, {"colors": ["paper", "ink", "tint"], "gap": 0}`)
     == `"ladders[2]": "tint" must be at least 0.00 points more opaque than "ink"`
+}
+
+test "a step is accepted exactly when it reaches its gap as written or in 255ths" (seed: u64) {
+  var rng = random.new(seed)
+  for _ in 0..20 {
+    (fainter, stronger) = (random_gray_ink(edit rng), random_gray_ink(edit rng))
+    widest = max(written_gap(fainter, stronger), gap_in_255ths(fainter, stronger))
+    for gap in [0, widest, widest + 1].filter(gap => 0 <= gap <= 10_000) {
+      expect (refusal(ladder_of_inks([fainter, stronger], gap)) == "accepted") == (gap <= widest)
+    }
+  }
 }
 
 test "damaged input is read or refused, with no panic" (position: u16, new_byte: u8?) {
