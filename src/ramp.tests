@@ -1,4 +1,5 @@
-import ./samples { Rgb, color, mixes_within, opacities_within }
+import ./model { mixes_within, opacities_within }
+import ./samples { Rgb, color }
 
 fn ramp_of(original: Color, max_distance: Distance) -> Ramp {
   Ramp(Swatch { name: "ink", color: original, is_locked: false }, max_distance, Curve())

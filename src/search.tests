@@ -1,12 +1,17 @@
-import colors { Color }
 import random
-import ./distance
+import ./contrast { Ratio }
+import ./drawn_themes {
+  Reach, faint_theme, opaque_theme, plant_a_repair, rival_theme, single_out_a_failure, small_theme,
+  tight_theme, with_hidden_layers,
+}
+import ./model {
+  actual_gap, best_variants, can_pass_for_less, colors_within, cost_of, harmless_variants,
+  keep_those_that_fix, mixes_within,
+}
 import ./opacity { Hundredths }
-import ./ramp { Shade }
 import ./report
-import ./samples { free, locked, mixes_within, opacities_within, text_on }
-import ./contrast { Ratio, Thousandths }
-import ./theme { Combination, Rung, Swatch }
+import ./samples { free, locked, text_on }
+import ./theme { Rung }
 
 fn palette(proposal: Proposal) -> Text {
   proposal.repair.after.swatches.map(swatch => "{swatch.color}").join(" ")
@@ -85,169 +90,6 @@ test "a ladder carries a fix down, but makes no color fully transparent" {
   expect propose(theme, 0, Curve(), max_opacity: 25).reasons[0] == :impossible
 }
 
-// Makes a theme of three colors, which may share any roles. It requires nothing of them yet.
-fn small_theme(edit rng: random.Rng) -> Theme {
-  var theme = Theme { swatches: [], combinations: [] }
-  for id in 0..3 {
-    opaque = colors.rgb(u8(rng.below(256)), u8(rng.below(256)), u8(rng.below(256)))
-    color = if id < 2 { opaque } else { opaque.with_alpha(u8(rng.below(256))) }
-    theme.swatches.push(Swatch { name: "{id}", color, is_locked: rng.below(4) == 0 })
-  }
-
-  for _ in 0..4 {
-    var combination = text_on(rng.below(3), rng.below(2), 1)
-    if rng.below(2) == 0 { combination.below_text.push(2) }
-    if rng.below(4) == 0 { combination.above_text.push(2) }
-    theme.combinations.push(combination)
-  }
-
-  theme
-}
-
-// The same, for three colors of any opacity on a locked base.
-fn faint_theme(edit rng: random.Rng) -> Theme {
-  var theme = Theme { swatches: [], combinations: [] }
-  for id in 0..4 {
-    opaque = colors.rgb(u8(rng.below(256)), u8(rng.below(256)), u8(rng.below(256)))
-    alpha = if rng.below(6) == 0 { [0, 1, 254, 255][rng.below(4)] } else { rng.below(256) }
-    color = if id < 3 { opaque.with_alpha(u8(alpha)) } else { opaque }
-    theme.swatches.push(Swatch { name: "{id}", color, is_locked: id == 3 })
-  }
-
-  for _ in 0..3 {
-    var combination = text_on(rng.below(3), 3, 1)
-    if rng.below(2) == 0 { combination.below_text.push(rng.below(3)) }
-    if rng.below(4) == 0 { combination.above_text.push(rng.below(3)) }
-    theme.combinations.push(combination)
-  }
-
-  theme
-}
-
-// Each required ratio is within `percent` of the actual one, so that most failures can be fixed,
-// and a fix often threatens another combination.
-fn tight_theme(seed: u64, percent: Int = 8, is_faint: Bool = false) -> Theme {
-  var rng = random.new(seed)
-  var theme = if is_faint { faint_theme(edit rng) } else { small_theme(edit rng) }
-  if is_faint {
-    for _ in 0..2 { add_tight_ladder(edit theme, edit rng) }
-  }
-
-  curve = Curve()
-  for id in 0..theme.combinations.size {
-    actual = theme.ratio(theme.combinations[id], curve)
-    nearby = Thousandths.units(actual.units * (100 - percent + rng.below(2 * percent)) / 100)
-    theme.combinations[id].required = nearby.clamp(1, 21)
-  }
-
-  theme
-}
-
-// A recolored theme, and its total of distances and points, counting 1 more for each changed color.
-data Variant { theme: Theme, cost: Distance }
-
-// Lists every mix at every opacity, with the total of its distance and its points.
-fn colors_within(
-  original: Color,
-  max_distance: Distance,
-  max_opacity: Points,
-  curve: Curve,
-) -> List<Shade> {
-  mixes_within(original, max_distance, curve).flat_map(mix => {
-    opacities_within(mix.color, max_opacity)
-      .map(moved => Shade { ..moved, distance: mix.distance + moved.distance })
-  })
-}
-
-// Returns how many points more opaque the stronger color is, rounded down.
-fn actual_gap(theme: Theme, rung: Rung) -> Hundredths {
-  steps =
-    Int(theme.swatches[rung.stronger].color.alpha()) - theme.swatches[rung.fainter].color.alpha()
-  Hundredths.units((10_000 * steps).floor_div(255))
-}
-
-// Lists the theme in every choice of colors that spoils no combination and no ladder.
-fn harmless_variants(
-  theme: Theme,
-  max_distance: Distance,
-  curve: Curve,
-  max_opacity: Points,
-) -> List<Variant> {
-  var variants: List<Variant> = [Variant { theme, cost: 0 }]
-  for id, swatch in theme.swatches {
-    if swatch.is_locked { continue }
-
-    mixes = colors_within(swatch.color, max_distance, max_opacity, curve)
-    variants = variants.flat_map(variant => mixes.map(mix => {
-      var recolored = variant
-      recolored.theme.swatches[id].color = mix.color
-      if mix.color != swatch.color { recolored.cost += mix.distance + 1 }
-      recolored
-    }))
-  }
-
-  variants.retain(variant => theme.rungs.all(rung => {
-    actual_gap(variant.theme, rung) >= rung.gap or [rung.fainter, rung.stronger].all(id => {
-      variant.theme.swatches[id].color.alpha() == theme.swatches[id].color.alpha()
-    })
-  }))
-
-  variants.filter(variant => theme.combinations.all(combination => {
-    variant.theme.passes(combination, curve)
-      or variant.theme.ratio(combination, curve) >= theme.ratio(combination, curve)
-  }))
-}
-
-fn keep_those_that_fix(edit variants: List<Variant>, combination: Combination, curve: Curve) {
-  passing = variants.filter(variant => variant.theme.passes(combination, curve))
-  if not passing.is_empty() { variants = passing }
-}
-
-// Keeps the variants that fix each combination that can still be fixed, in the theme's order.
-fn best_variants(
-  theme: Theme,
-  max_distance: Distance,
-  curve: Curve,
-  max_opacity: Points = 0,
-) -> List<Variant> {
-  var best = harmless_variants(theme, max_distance, curve, max_opacity)
-  for combination in theme.combinations { keep_those_that_fix(edit best, combination, curve) }
-  best
-}
-
-// Adds a ladder of up to three of the first four colors, whose gaps have at most 1 point to spare.
-// Some fall just short in 255ths, as one may that holds as it's written.
-fn add_tight_ladder(edit theme: Theme, edit rng: random.Rng) {
-  var ids: List<Size> = [0, 1, 2, 3]
-  rng.shuffle(edit ids)
-  ladder = ids[..1 + rng.below(3)].sorted_by(id => theme.swatches[id].color.alpha())
-  for at in 1..ladder.size {
-    var rung = Rung { fainter: ladder[at - 1], stronger: ladder[at], gap: 0 }
-    spare = Hundredths.units(if rng.below(3) == 0 { -1 } else { rng.below(101) })
-    rung.gap = (actual_gap(theme, rung) - spare).clamp(0, 100)
-    theme.rungs.push(rung)
-  }
-}
-
-// The farther the colors may go, the fewer can be free if every palette is to be tried.
-table Reach         | free_count: Size | max_distance: Distance | percent: Int | max_opacity: Points {
-  short             | 3                | 1                      | 8            | 0
-  middle            | 2                | 5                      | 25           | 0
-  usual             | 1                | 25                     | 80           | 0
-  unlimited         | 1                | 100                    | 200          | 0
-  short_opacity     | 3                | 0                      | 3            | 2
-  middle_opacity    | 2                | 0                      | 8            | 7.5
-  unlimited_opacity | 1                | 0                      | 60           | 100
-  short_both        | 2                | 0.6                    | 3            | 1.18
-  middle_both       | 1                | 5                      | 10           | 5
-}
-
-fn Reach.theme(self, seed: u64) -> Theme {
-  var theme = tight_theme(seed, @percent, is_faint: @max_opacity > 0)
-  for extra in @free_count..3 { theme.swatches[(Int(seed % 3) + extra) % 3].is_locked = true }
-  theme
-}
-
 test "the search fixes whatever trying every palette would" (seed: u64) {
   curve = Curve()
   for reach in Reach.all {
@@ -292,27 +134,6 @@ fn expect_true_reasons(
     expect is_fixed_or_explained(hurried, combination, reason)
       or is_fixed_or_explained(hurried, combination, "the search gave up, so a fix may exist")
   }
-}
-
-// Makes a theme whose light ink has to darken and whose dark ink has to lighten, though they must
-// stay apart. So one fix often rules out the other.
-fn rival_theme(seed: u64) -> Theme {
-  var rng = random.new(seed), theme = Theme { swatches: [], combinations: [] }
-  for darkest in [140, 60] {
-    channels = List.filled_by(3, _ => u8(darkest + rng.below(30)))
-    theme.swatches.push(free("{colors.rgb(channels[0], channels[1], channels[2])}"))
-  }
-
-  theme.swatches.extend([locked("white"), locked("black")])
-  curve = Curve()
-  for (text, base, least_percent) in [(0, 2, 100), (1, 3, 100), (0, 1, 75)] {
-    actual = theme.ratio(text_on(text, base, 1), curve)
-    required = Thousandths.units(actual.units * (least_percent + rng.below(25)) / 100)
-    theme.combinations.push(text_on(text, base, required))
-  }
-
-  rng.shuffle(edit theme.combinations)
-  theme
 }
 
 test "the reason that's given for each failure is what trying every palette shows" (seed: u64) {
@@ -452,26 +273,6 @@ test "whatever ratio a mix reaches, text gets the nearest mix that does" {
   }
 }
 
-// Picks a mix for each free color, and has the theme require exactly the ratios that those give.
-// Returns how far the farthest of them is.
-fn plant_a_repair(edit theme: Theme, edit rng: random.Rng, curve: Curve) -> Distance {
-  var repaired = copy theme, farthest: Distance = 0
-  for edit swatch in repaired.swatches {
-    if swatch.is_locked { continue }
-
-    mixes = mixes_within(swatch.color, 40, curve)
-    mix = mixes[rng.below(mixes.size)]
-    swatch.color = mix.color
-    farthest = max(farthest, mix.distance)
-  }
-
-  for edit combination in theme.combinations {
-    combination.required = repaired.ratio(combination, curve)
-  }
-
-  farthest
-}
-
 test "a repair that has no ratio or distance to spare is found" (seed: u64) {
   curve = Curve()
   var rng = random.new(seed), theme = small_theme(edit rng)
@@ -518,14 +319,6 @@ fn veiled_theme(layers: [Str], required: Ratio) -> Theme {
   Theme { swatches: layers.map(free), combinations: [combination] }
 }
 
-// Returns the total of the distances and the points, counting 1 more for each changed color.
-fn cost_of(repair: Repair) -> Distance {
-  repair.moves.filter(move => move.end != move.start).sum(move => {
-    steps = (Int(move.end.alpha()) - move.start.alpha()).abs()
-    move.distance + Distance(100 * steps).div(255, :up) + 1
-  })
-}
-
 fn cost_of_full_repair(theme: Theme, max_opacity: Points) -> Distance {
   repair = propose(theme, 25, Curve(), max_opacity: max_opacity).repair
   expect repair.after.failure_count(Curve()) == 0
@@ -540,15 +333,6 @@ test "the search doesn't lose its way among many opacities" {
     veiled_theme(["#a5c86c", "#ffffff6e", "#ffffffd3", "#66f82674"], 1.45),
   )
   expect cost_of_full_repair(theme, 25) <= cost_of_full_repair(theme, 0)
-}
-
-// Makes the first combination fail by up to this much, in a control of its own. Others may fail
-// too.
-fn single_out_a_failure(edit theme: Theme, percent: Int, edit rng: random.Rng) {
-  actual = theme.ratio(theme.combinations[0], Curve())
-  required = Thousandths.units(actual.units * (101 + rng.below(percent)) / 100)
-  theme.combinations[0].required = min(required, 21)
-  theme.combinations[0].control = "lone"
 }
 
 // Returns none if that failure isn't fixed.
@@ -605,64 +389,6 @@ test "a lone failure's fix is no larger than it is under narrower limits" (seed:
   if narrower.filter_map(cost => cost).min() is some(least) {
     expect found is some(cost) and cost <= least
   }
-}
-
-// Makes a theme of two to four opaque colors, in which each state is one of them on another.
-fn opaque_theme(edit rng: random.Rng) -> Theme {
-  var theme = Theme { swatches: [], combinations: [text_on(0, 1, 1)] }
-  color_count = min(2 + rng.below(8), 4)
-  for _ in 0..color_count {
-    channels = List.filled_by(3, _ => u8(50 + rng.below(160)))
-    theme.swatches.push(free("{colors.rgb(channels[0], channels[1], channels[2])}"))
-  }
-
-  ratios: List<Ratio> = [1.2, 2, 3, 4.5]
-  for _ in 0..rng.below(8) {
-    text = rng.below(color_count)
-    base = (text + 1 + rng.below(color_count - 1)) % color_count
-    theme.combinations.push(text_on(text, base, ratios[rng.below(ratios.size)]))
-  }
-
-  theme
-}
-
-// Puts two more colors under each state's background, where they can't be seen.
-fn with_hidden_layers(take theme: Theme, edit rng: random.Rng) -> Theme {
-  color_count = theme.swatches.size
-  for edit combination in theme.combinations {
-    combination.below_text = [rng.below(color_count), combination.base]
-    combination.base = rng.below(color_count)
-  }
-
-  theme
-}
-
-// Returns true if some palette that costs less than the budget gives each pair its required ratio.
-// It tries every choice for the next color, with the later colors' choices that suit it.
-fn can_pass_for_less(
-  pairs: [Combination],
-  budget: Distance,
-  choices: [List<Shade>],
-  curve: Curve,
-  next: Size = 0,
-) -> Bool {
-  if next == choices.size { return true }
-
-  choices[next].any(choice => {
-    cost: Distance = if choice.distance == 0 { 0 } else { choice.distance + 1 }
-    if cost >= budget { return false }
-
-    var suited = copy choices
-    for pair in pairs {
-      if min(pair.text, pair.base) != next { continue }
-      suited[max(pair.text, pair.base)].retain(
-        other => curve.ratio(choice.color, other.color) >= pair.required
-      )
-    }
-
-    suited.all(left => not left.is_empty())
-      and can_pass_for_less(pairs, budget - cost, suited, curve, next + 1)
-  })
 }
 
 test "a lone failure among up to four opaque colors gets the cheapest repair" (seed: u64) {

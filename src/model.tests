@@ -1,0 +1,153 @@
+// A slow model of a repair, which tries every palette. It judges the ramps, the solver and the
+// search, so it mustn't call them.
+import colors { Color }
+import ./contrast { Curve }
+import ./distance { Distance }
+import ./opacity { Hundredths, Points }
+import ./ramp { Shade }
+import ./repair { Repair }
+import ./theme { Combination, Rung, Theme }
+
+// Lists the colors that NOTES.md calls nearby, from the darkest to the lightest. It judges Ramp and
+// the search, so it mustn't use them or their blending.
+pub fn mixes_within(original: Color, max_distance: Distance, curve: Curve) -> List<Shade> {
+  var mixes = List<Color>()
+  for step in -255..=255 {
+    (end, share) = (if step < 0 { 0.0 } else { 255.0 }, F64(step.abs()) / 255.0)
+    channels = [original.red(), original.green(), original.blue()].map(value => {
+      u8((F64(value) + share * (end - F64(value))).round().to_int_clamped(0, 255))
+    })
+
+    mixes.push(colors.rgb(channels[0], channels[1], channels[2]).with_alpha(original.alpha()))
+  }
+
+  mixes.dedup()
+  distances = distance.from(original, mixes, curve)
+  List
+    .filled_by(mixes.size, at => Shade { color: mixes[at], distance: distances[at] })
+    .filter(shade => shade.distance <= max_distance)
+}
+
+// Lists the color at each opacity that NOTES.md lets it have, with the points of that move. It
+// judges the opacity module too, so it mustn't call it.
+pub fn opacities_within(original: Color, max_opacity: Points) -> List<Shade> {
+  if original.alpha() is 0 | 255 { return [Shade { color: original, distance: 0 }] }
+
+  var opacities = List<Shade>()
+  for alpha in 1..=254 {
+    points = Distance(100 * (alpha - original.alpha()).abs()).div(255, :up)
+    if points.units <= max_opacity.units {
+      opacities.push(Shade { color: original.with_alpha(u8(alpha)), distance: points })
+    }
+  }
+
+  opacities
+}
+
+// Lists every mix at every opacity, with the total of its distance and its points.
+pub fn colors_within(
+  original: Color,
+  max_distance: Distance,
+  max_opacity: Points,
+  curve: Curve,
+) -> List<Shade> {
+  mixes_within(original, max_distance, curve).flat_map(mix => {
+    opacities_within(mix.color, max_opacity)
+      .map(moved => Shade { ..moved, distance: mix.distance + moved.distance })
+  })
+}
+
+// Returns the total of the distances and the points, counting 1 more for each changed color.
+pub fn cost_of(repair: Repair) -> Distance {
+  repair.moves.filter(move => move.end != move.start).sum(move => {
+    steps = (Int(move.end.alpha()) - move.start.alpha()).abs()
+    move.distance + Distance(100 * steps).div(255, :up) + 1
+  })
+}
+
+// Returns how many points more opaque the stronger color is, rounded down.
+pub fn actual_gap(theme: Theme, rung: Rung) -> Hundredths {
+  steps =
+    Int(theme.swatches[rung.stronger].color.alpha()) - theme.swatches[rung.fainter].color.alpha()
+  Hundredths.units((10_000 * steps).floor_div(255))
+}
+
+// A recolored theme, and its total of distances and points, counting 1 more for each changed color.
+pub data Variant { theme: Theme, cost: Distance }
+
+// Lists the theme in every choice of colors that spoils no combination and no ladder.
+pub fn harmless_variants(
+  theme: Theme,
+  max_distance: Distance,
+  curve: Curve,
+  max_opacity: Points,
+) -> List<Variant> {
+  var variants: List<Variant> = [Variant { theme, cost: 0 }]
+  for id, swatch in theme.swatches {
+    if swatch.is_locked { continue }
+
+    mixes = colors_within(swatch.color, max_distance, max_opacity, curve)
+    variants = variants.flat_map(variant => mixes.map(mix => {
+      var recolored = variant
+      recolored.theme.swatches[id].color = mix.color
+      if mix.color != swatch.color { recolored.cost += mix.distance + 1 }
+      recolored
+    }))
+  }
+
+  variants.retain(variant => theme.rungs.all(rung => {
+    actual_gap(variant.theme, rung) >= rung.gap or [rung.fainter, rung.stronger].all(id => {
+      variant.theme.swatches[id].color.alpha() == theme.swatches[id].color.alpha()
+    })
+  }))
+
+  variants.filter(variant => theme.combinations.all(combination => {
+    variant.theme.passes(combination, curve)
+      or variant.theme.ratio(combination, curve) >= theme.ratio(combination, curve)
+  }))
+}
+
+pub fn keep_those_that_fix(edit variants: List<Variant>, combination: Combination, curve: Curve) {
+  passing = variants.filter(variant => variant.theme.passes(combination, curve))
+  if not passing.is_empty() { variants = passing }
+}
+
+// Keeps the variants that fix each combination that can still be fixed, in the theme's order.
+pub fn best_variants(
+  theme: Theme,
+  max_distance: Distance,
+  curve: Curve,
+  max_opacity: Points = 0,
+) -> List<Variant> {
+  var best = harmless_variants(theme, max_distance, curve, max_opacity)
+  for combination in theme.combinations { keep_those_that_fix(edit best, combination, curve) }
+  best
+}
+
+// Returns true if some palette that costs less than the budget gives each pair its required ratio.
+// It tries every choice for the next color, with the later colors' choices that suit it.
+pub fn can_pass_for_less(
+  pairs: [Combination],
+  budget: Distance,
+  choices: [List<Shade>],
+  curve: Curve,
+  next: Size = 0,
+) -> Bool {
+  if next == choices.size { return true }
+
+  choices[next].any(choice => {
+    cost: Distance = if choice.distance == 0 { 0 } else { choice.distance + 1 }
+    if cost >= budget { return false }
+
+    var suited = copy choices
+    for pair in pairs {
+      if min(pair.text, pair.base) != next { continue }
+      suited[max(pair.text, pair.base)].retain(
+        other => curve.ratio(choice.color, other.color) >= pair.required
+      )
+    }
+
+    suited.all(left => not left.is_empty())
+      and can_pass_for_less(pairs, budget - cost, suited, curve, next + 1)
+  })
+}
