@@ -6,6 +6,7 @@ import ./distance { Distance }
 import ./opacity { Hundredths, Points }
 import ./ramp { Shade }
 import ./repair { Repair }
+import ./search { Reason }
 import ./theme { Combination, Rung, Theme }
 
 // Lists the colors that NOTES.md calls nearby, from the darkest to the lightest. It judges Ramp and
@@ -107,21 +108,24 @@ pub fn harmless_variants(
   }))
 }
 
-pub fn keep_those_that_fix(edit variants: List<Variant>, combination: Combination, curve: Curve) {
-  passing = variants.filter(variant => variant.theme.passes(combination, curve))
-  if not passing.is_empty() { variants = passing }
+// Keeps the variants that fix each of these combinations that can still be fixed, in their order.
+pub fn best_variants(
+  take variants: List<Variant>,
+  selected: [Combination],
+  curve: Curve,
+) -> List<Variant> {
+  for combination in selected {
+    passing = variants.filter(variant => variant.theme.passes(combination, curve))
+    if not passing.is_empty() { variants = passing }
+  }
+
+  variants
 }
 
-// Keeps the variants that fix each combination that can still be fixed, in the theme's order.
-pub fn best_variants(
-  theme: Theme,
-  max_distance: Distance,
-  curve: Curve,
-  max_opacity: Points = 0,
-) -> List<Variant> {
-  var best = harmless_variants(theme, max_distance, curve, max_opacity)
-  for combination in theme.combinations { keep_those_that_fix(edit best, combination, curve) }
-  best
+// Returns the true reason for a combination that a repair leaves failing.
+pub fn true_reason(harmless: [Variant], combination: Combination, curve: Curve) -> Reason {
+  can_be_fixed = harmless.any(variant => variant.theme.passes(combination, curve))
+  if can_be_fixed { :has_rivals } else { :impossible }
 }
 
 // Returns true if some palette that costs less than the budget gives each pair its required ratio.

@@ -5,8 +5,8 @@ import ./drawn_themes {
   tight_theme, with_hidden_layers,
 }
 import ./model {
-  actual_gap, best_variants, can_pass_for_less, colors_within, cost_of, harmless_variants,
-  keep_those_that_fix, mixes_within,
+  Variant, actual_gap, best_variants, can_pass_for_less, colors_within, cost_of, harmless_variants,
+  mixes_within, true_reason,
 }
 import ./opacity { Hundredths }
 import ./report
@@ -95,18 +95,44 @@ test "the search fixes whatever trying every palette would" (seed: u64) {
   for reach in Reach.all {
     theme = reach.theme(seed)
     proposal = propose(theme, reach.max_distance, curve, max_opacity: reach.max_opacity)
-    best = best_variants(theme, reach.max_distance, curve, reach.max_opacity)
+    harmless = harmless_variants(theme, reach.max_distance, curve, reach.max_opacity)
+    best = best_variants(harmless, theme.combinations, curve)
     expect best.any(variant => variant.theme == proposal.repair.after)
     expect not proposal.reasons.values().has(:gave_up)
   }
 }
 
-fn is_fixed_or_explained(proposal: Proposal, combination: Combination, reason: Str) -> Bool {
-  proposal.repair.status(combination) is not :failing
-    or report.of_repair(proposal).contains("{combination.state}  {reason}\n")
+fn wording(reason: Reason, repair: Repair) -> Text {
+  match reason {
+    :has_rivals => "it can be fixed, but only in place of another fix"
+    :gave_up => "the search gave up, so a fix may exist"
+    :impossible if repair.max_opacity > 0 =>
+      "no shades within {repair.max_distance} and opacities within {repair.max_opacity} fix it "
+        + "and spoil nothing else"
+    :impossible => "no shades within {repair.max_distance} fix it and spoil nothing else"
+  }
 }
 
+// Expects a reason for just those of the selected combinations that still fail. Each has to be the
+// model's, and to be in the report.
 fn expect_true_reasons(
+  proposal: Proposal,
+  selected: [Combination],
+  harmless: [Variant],
+  may_give_up: Bool = false,
+) {
+  (repair, printed) = (proposal.repair, report.of_repair(proposal))
+  unfixed = selected.filter(combination => not repair.after.passes(combination, repair.curve))
+  expect proposal.reasons.keys().map(id => repair.after.combinations[id]) == unfixed
+  for id, reason in proposal.reasons {
+    combination = repair.after.combinations[id]
+    expect reason == true_reason(harmless, combination, repair.curve)
+      or (may_give_up and reason is :gave_up)
+    expect printed.contains("{combination.state}  {wording(reason, repair)}\n")
+  }
+}
+
+fn expect_explained_repair(
   take theme: Theme,
   max_distance: Distance,
   little_effort: Effort,
@@ -117,37 +143,26 @@ fn expect_true_reasons(
   curve = Curve()
   harmless = harmless_variants(theme, max_distance, curve, max_opacity)
   proposal = propose(theme, max_distance, curve, max_opacity: max_opacity)
+  expect_true_reasons(proposal, theme.combinations, harmless)
 
   // A search that's cut short may give up, and then a later failure is fixed ahead of its turn.
   hurried = propose(theme, max_distance, curve, little_effort, max_opacity)
-  for combination in theme.combinations {
-    reason: Text = if harmless.any(variant => variant.theme.passes(combination, curve)) {
-      "it can be fixed, but only in place of another fix"
-    } else if max_opacity > 0 {
-      "no shades within {max_distance} and opacities within {max_opacity} fix it "
-        + "and spoil nothing else"
-    } else {
-      "no shades within {max_distance} fix it and spoil nothing else"
-    }
-
-    expect is_fixed_or_explained(proposal, combination, reason)
-    expect is_fixed_or_explained(hurried, combination, reason)
-      or is_fixed_or_explained(hurried, combination, "the search gave up, so a fix may exist")
-  }
+  expect_true_reasons(hurried, theme.combinations, harmless, may_give_up: true)
 }
 
 test "the reason that's given for each failure is what trying every palette shows" (seed: u64) {
   little_effort = Effort { to_find: 1 + Int(seed % 30) }
-  expect_true_reasons(rival_theme(seed), 5, little_effort)
+  expect_explained_repair(rival_theme(seed), 5, little_effort)
   for reach in Reach.all {
-    expect_true_reasons(reach.theme(seed), reach.max_distance, little_effort, reach.max_opacity)
+    expect_explained_repair(reach.theme(seed), reach.max_distance, little_effort, reach.max_opacity)
   }
 }
 
 test "of rival fixes, the search makes the ones that trying every palette would" (seed: u64) {
   (theme, curve) = (rival_theme(seed), Curve())
   repaired = propose(theme, 5, curve).repair.after
-  expect best_variants(theme, 5, curve).any(variant => variant.theme == repaired)
+  best = best_variants(harmless_variants(theme, 5, curve, 0), theme.combinations, curve)
+  expect best.any(variant => variant.theme == repaired)
 }
 
 test "a lone failure gets the cheapest repair that there is" (seed: u64) {
@@ -160,7 +175,8 @@ test "a lone failure gets the cheapest repair that there is" (seed: u64) {
 
     repaired =
       propose(theme, reach.max_distance, curve, max_opacity: reach.max_opacity).repair.after
-    best = best_variants(theme, reach.max_distance, curve, reach.max_opacity)
+    harmless = harmless_variants(theme, reach.max_distance, curve, reach.max_opacity)
+    best = best_variants(harmless, theme.combinations, curve)
     expect best.first_where(variant => variant.theme == repaired)?.cost
       == best.map(variant => variant.cost).min()
   }
@@ -189,31 +205,19 @@ fn expect_best_named_repair(
 
   named = theme.combinations.filter(combination => names.has(combination.control))
   harmless = harmless_variants(theme, max_distance, curve, max_opacity)
-  var best = copy harmless
-  for combination in named { keep_those_that_fix(edit best, combination, curve) }
-
+  best = best_variants(harmless, named, curve)
   chosen = best.first_where(variant => variant.theme == proposal.repair.after)
   expect chosen is not none
   if named.count(combination => not theme.passes(combination, curve)) <= 1 {
     expect chosen?.cost == best.map(variant => variant.cost).min()
   }
 
-  var reasons = Map<CombinationId, Reason>()
-  for id, combination in theme.combinations {
-    if not named.has(combination) or proposal.repair.after.passes(combination, curve) { continue }
-
-    can_be_fixed = harmless.any(variant => variant.theme.passes(combination, curve))
-    reasons[id] = if can_be_fixed { :has_rivals } else { :impossible }
-  }
-
-  expect proposal.reasons == reasons
+  expect_true_reasons(proposal, named, harmless)
 
   // A search that's cut short goes on to try nearby colors, which can't show that there's no fix.
   little_effort = Effort { to_find: 1 + rng.below(30) }
-  for id, reason in propose(theme, max_distance, curve, little_effort, max_opacity, scope).reasons {
-    can_be_fixed = harmless.any(variant => variant.theme.passes(theme.combinations[id], curve))
-    expect reason is :gave_up or (reason is :has_rivals) == can_be_fixed
-  }
+  hurried = propose(theme, max_distance, curve, little_effort, max_opacity, scope)
+  expect_true_reasons(hurried, named, harmless, may_give_up: true)
 }
 
 test "named controls get the fixes and reasons that trying every palette gives" (seed: u64) {
