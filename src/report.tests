@@ -1,4 +1,4 @@
-import ./samples { free, locked, text_on }
+import ./samples { free, rival_grays, text_on }
 import ./solver { Effort }
 
 test "a search that gave up is reported as that" {
@@ -13,12 +13,6 @@ test "a search that gave up is reported as that" {
 }
 
 test "a fix that lost to another isn't reported as impossible" {
-  // Either gray can be fixed, but fixing both would bring them too close together.
-  theme = Theme {
-    swatches: [free("#999999"), locked("white"), free("#555555"), locked("black")],
-    combinations: [text_on(0, 1, 3), text_on(2, 3, 3), text_on(0, 2, 2.4)],
-  }
-
-  report = of_repair(search.propose(theme, 5, Curve()))
-  expect report.contains("label    normal  it can be fixed, but only in place of another fix")
+  report = of_repair(search.propose(rival_grays([:hint, :menu, :badge]), 5, Curve()))
+  expect report.contains("menu     disabled  it can be fixed, but only in place of another fix")
 }

@@ -4,7 +4,7 @@ import random
 import ./drawn_themes { Reach, faint_theme, plant_a_repair, rival_theme, small_theme, tight_theme }
 import ./model { Variant, actual_gap, best_variants, colors_within, harmless_variants, true_reason }
 import ./report
-import ./samples { free, locked, text_on }
+import ./samples { free, locked, rival_grays, text_on }
 import ./theme { Rung }
 
 fn palette(proposal: Proposal) -> Text {
@@ -96,17 +96,13 @@ test "a ladder carries a fix down, but makes no color fully transparent" {
 // **Rival fixes.**
 
 test "of two fixes that rule each other out, the first wins" {
-  var theme = Theme {
-    swatches: [free("#999999"), locked("white"), free("#555555"), locked("black")],
-    combinations: [text_on(0, 1, 3), text_on(2, 3, 3), text_on(0, 2, 2.4)],
-  }
-
-  expect palette(propose(theme, 5, Curve())) == "#949494 #ffffff #555555 #000000"
-  theme.combinations.swap(0, 1)
-  expect palette(propose(theme, 5, Curve())) == "#999999 #ffffff #5a5a5a #000000"
+  hint_first = rival_grays([:hint, :menu, :badge])
+  menu_first = rival_grays([:menu, :hint, :badge])
+  expect palette(propose(hint_first, 5, Curve())) == "#949494 #ffffff #555555 #000000"
+  expect palette(propose(menu_first, 5, Curve())) == "#999999 #ffffff #5a5a5a #000000"
 
   // With room for the two grays to trade places, both are fixed.
-  expect propose(theme, 25, Curve()).repair.after.failure_count(Curve()) == 0
+  expect propose(menu_first, 25, Curve()).repair.after.failure_count(Curve()) == 0
 }
 
 test "of rival fixes, the search makes the ones that trying every palette would" (seed: u64) {
@@ -245,18 +241,10 @@ test "named controls get the fixes and reasons that trying every palette gives" 
 }
 
 test "a fix doesn't lose to an earlier one whose control isn't named" {
-  theme = Theme {
-    swatches: [free("#999999"), locked("white"), free("#555555"), locked("black")],
-    combinations: [
-      text_on(0, 1, 3),
-      Combination { ..text_on(2, 3, 3), control: "menu" },
-      text_on(0, 2, 2.4),
-    ],
-  }
-
+  theme = rival_grays([:hint, :menu, :badge])
   expect palette(propose(theme, 5, Curve(), scope: Scope(theme, ["menu"])))
     == "#999999 #ffffff #5a5a5a #000000"
-  expect palette(propose(theme, 5, Curve(), scope: Scope(theme, ["menu", "label"])))
+  expect palette(propose(theme, 5, Curve(), scope: Scope(theme, ["menu", "hint", "badge"])))
     == "#949494 #ffffff #555555 #000000"
 }
 
