@@ -52,6 +52,37 @@ test "a ratio of 4.49999985 fails, and isn't printed as 4.500" with scenarios {
   })
 }
 
+const near_thresholds = `
+  {
+    "colors": {
+      "paper": "#ffffff", "ink": "#000000", "brown": "#9a6c5a", "violet": "#7c7290",
+      "gray": "#404040", "scrim": "#00000080"
+    },
+    "controls": {"label": {
+      "strong": {"background": ["paper"], "text": "ink", "ratio": 21},
+      "under": {"background": ["paper"], "text": "brown", "ratio": 4.5},
+      "over": {"background": ["paper"], "text": "violet", "ratio": 4.5},
+      "dimmed": {"background": ["paper"], "text": "gray", "overlay": ["scrim"], "ratio": 4.5}
+    }}
+  }
+  `
+
+test "a ratio passes from its threshold up, and an overlay lowers it" with scenarios {
+  stdout = """
+    result  control  state   text     background   ratio   needs
+    pass    label    strong  #000000  #ffffff     21.000  21.000
+    FAIL    label    under   #9a6c5a  #ffffff      4.499   4.500
+    pass    label    over    #7c7290  #ffffff      4.500   4.500
+    FAIL    label    dimmed  #202020  #7f7f7f      4.069   4.500
+
+    Failing combinations: 2 of 4
+
+    """
+  with_theme(near_thresholds, () => {
+    expect run_command("check theme.json --all") == CommandResult { exit_code: 1, stdout }
+  })
+}
+
 test "a name can't send control characters to the terminal" with scenarios {
   with_theme(desktop.replace("raised", `\u001b[2J`), () => {
     expect run_command("check theme.json").stdout.contains("FAIL    button   \u{fffd}[2J")
@@ -66,6 +97,22 @@ test "a theme that can't be read exits with 2" with scenarios {
     write_file("x", "")
     expect run_command("check x")
       == CommandResult { exit_code: 2, stderr: "theme-contrast: x: must be JSON, but is empty\n" }
+  })
+}
+
+const glass_panel = `
+  {
+    "colors": {"glass": "#fffffffe", "ink": "#000000"},
+    "controls": {"panel": {"normal": {"background": ["glass"], "text": "ink", "ratio": 4.5}}}
+  }
+  `
+
+test "a bottom layer that's only nearly opaque is refused" with scenarios {
+  stderr = `theme-contrast: theme.json: "controls.panel.normal": `
+    + `the bottom layer, "glass", must be opaque`
+    + "\n"
+  with_theme(glass_panel, () => {
+    expect run_command("check theme.json") == CommandResult { exit_code: 2, stderr }
   })
 }
 

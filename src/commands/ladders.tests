@@ -136,6 +136,31 @@ test "a step that falls short both ways is refused" with scenarios {
   })
 }
 
+const below_black = `
+  {
+    "colors": {"paper": "white", "body": "rgb(0 0 0 / 90%)", "title": "black"},
+    "ladders": [{"colors": ["body", "title"], "gap": 10}],
+    "controls": {"label": {
+      "body": {"background": ["paper"], "text": "body", "ratio": 7},
+      "title": {"background": ["paper"], "text": "title", "ratio": 7}
+    }}
+  }
+  `
+
+test "90% is 10 points below a color that gives no opacity" with scenarios {
+  stdout = """
+    result  control  state  text     background   ratio  needs
+    pass    label    body   #191919  #ffffff     17.581  7.000
+    pass    label    title  #000000  #ffffff     21.000  7.000
+
+    Failing combinations: 0 of 2
+
+    """
+  with_theme(below_black, () => {
+    expect run_command("check theme.json --all") == CommandResult { stdout }
+  })
+}
+
 test "a ladder that holds as written is accepted, and so is its saved repair" (seed: u64)
     with scenarios {
   var rng = random.new(seed)

@@ -205,9 +205,11 @@ test "the button stays failing if its fix would spoil a menu that isn't named" w
 }
 
 test "a repair of a control that passes changes no color" with scenarios {
+  stdout = "Failing combinations: 0 of 2 after the repair, 0 before\n"
   with_theme(desktop, () => {
+    expect run_command("repair theme.json --only menu") == CommandResult { stdout }
     expect run_command("repair theme.json --only menu --max-opacity 25 --out new.json")
-      == CommandResult { stdout: "Failing combinations: 0 of 2 after the repair, 0 before\n" }
+      == CommandResult { stdout }
     expect read_file("new.json") is some(saved)
       and theme_file.decode(saved) == theme_file.decode(desktop)
   })
