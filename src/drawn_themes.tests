@@ -169,7 +169,7 @@ pub fn plant_a_repair(edit theme: Theme, edit rng: random.Rng, curve: Curve) -> 
     mixes = mixes_within(swatch.color, 40, curve)
     mix = mixes[rng.below(mixes.size)]
     swatch.color = mix.color
-    farthest = max(farthest, mix.distance)
+    farthest = max(farthest, Distance.units(mix.cost.units))
   }
 
   for edit combination in theme.combinations {

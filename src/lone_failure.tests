@@ -1,6 +1,7 @@
 // Tests that a lone failure's fix is as small as README.md promises.
 import random
 import ./contrast { Ratio }
+import ./cost { Cost }
 import ./drawn_themes { Reach, opaque_theme, single_out_a_failure, tight_theme, with_hidden_layers }
 import ./model { best_variants, can_pass_for_less, cost_of, harmless_variants, mixes_within }
 import ./opacity { Hundredths }
@@ -41,7 +42,7 @@ test "whatever ratio a mix reaches, text gets the nearest mix that does" {
   for required in mixes.map(mix => curve.ratio(mix.color, swatches[1].color)) {
     passing = mixes.filter(mix => curve.ratio(mix.color, swatches[1].color) >= required)
     proposal = propose(Theme { swatches, combinations: [text_on(0, 1, required)] }, 25, curve)
-    expect proposal.repair.moves[0].distance == passing.map(mix => mix.distance).min()
+    expect proposal.repair.moves[0].distance.units == passing.map(mix => mix.cost.units).min()
   }
 }
 
@@ -51,7 +52,7 @@ fn veiled_theme(layers: [Str], required: Ratio) -> Theme {
   Theme { swatches: layers.map(free), combinations: [combination] }
 }
 
-fn cost_of_full_repair(theme: Theme, max_opacity: Points) -> Distance {
+fn cost_of_full_repair(theme: Theme, max_opacity: Points) -> Cost {
   repair = propose(theme, 25, Curve(), max_opacity: max_opacity).repair
   expect repair.after.failure_count(Curve()) == 0
   cost_of(repair)
@@ -73,7 +74,7 @@ fn cost_of_lone_fix(
   max_distance: Distance,
   max_opacity: Points,
   effort: Effort,
-) -> Distance? {
+) -> Cost? {
   repair = propose(theme, max_distance, Curve(), effort, max_opacity, Scope(theme, ["lone"])).repair
   if repair.status(theme.combinations[0]) is :failing { none } else { cost_of(repair) }
 }

@@ -2,16 +2,17 @@
 // search, so it mustn't call them.
 import colors { Color }
 import ./contrast { Curve }
+import ./cost { Cost }
 import ./distance { Distance }
 import ./opacity { Hundredths, Points }
-import ./ramp { Shade }
+import ./ramp { Choice }
 import ./repair { Repair }
 import ./search { Reason }
 import ./theme { Combination, Rung, Theme }
 
-// Lists the colors that NOTES.md calls nearby, from the darkest to the lightest. It judges Ramp and
-// the search, so it mustn't use them or their blending.
-pub fn mixes_within(original: Color, max_distance: Distance, curve: Curve) -> List<Shade> {
+// Lists a color's shades within the distance, from the darkest to the lightest. It judges their
+// blending too, so it mustn't use the blend module.
+pub fn mixes_within(original: Color, max_distance: Distance, curve: Curve) -> List<Choice> {
   var mixes = List<Color>()
   for step in -255..=255 {
     (end, share) = (if step < 0 { 0.0 } else { 255.0 }, F64(step.abs()) / 255.0)
@@ -25,20 +26,20 @@ pub fn mixes_within(original: Color, max_distance: Distance, curve: Curve) -> Li
   mixes.dedup()
   distances = distance.from(original, mixes, curve)
   List
-    .filled_by(mixes.size, at => Shade { color: mixes[at], distance: distances[at] })
-    .filter(shade => shade.distance <= max_distance)
+    .filled_by(mixes.size, at => Choice { color: mixes[at], cost: Cost.units(distances[at].units) })
+    .filter(mix => mix.cost.units <= max_distance.units)
 }
 
 // Lists the color at each opacity that NOTES.md lets it have, with the points of that move. It
 // judges the opacity module too, so it mustn't call it.
-pub fn opacities_within(original: Color, max_opacity: Points) -> List<Shade> {
-  if original.alpha() is 0 | 255 { return [Shade { color: original, distance: 0 }] }
+pub fn opacities_within(original: Color, max_opacity: Points) -> List<Choice> {
+  if original.alpha() is 0 | 255 { return [Choice { color: original, cost: 0 }] }
 
-  var opacities = List<Shade>()
+  var opacities = List<Choice>()
   for alpha in 1..=254 {
-    points = Distance(100 * (alpha - original.alpha()).abs()).div(255, :up)
+    points = Cost(100 * (alpha - original.alpha()).abs()).div(255, :up)
     if points.units <= max_opacity.units {
-      opacities.push(Shade { color: original.with_alpha(u8(alpha)), distance: points })
+      opacities.push(Choice { color: original.with_alpha(u8(alpha)), cost: points })
     }
   }
 
@@ -51,18 +52,18 @@ pub fn colors_within(
   max_distance: Distance,
   max_opacity: Points,
   curve: Curve,
-) -> List<Shade> {
+) -> List<Choice> {
   mixes_within(original, max_distance, curve).flat_map(mix => {
     opacities_within(mix.color, max_opacity)
-      .map(moved => Shade { ..moved, distance: mix.distance + moved.distance })
+      .map(moved => Choice { ..moved, cost: mix.cost + moved.cost })
   })
 }
 
 // Returns the total of the distances and the points, counting 1 more for each changed color.
-pub fn cost_of(repair: Repair) -> Distance {
+pub fn cost_of(repair: Repair) -> Cost {
   repair.moves.filter(move => move.end != move.start).sum(move => {
     steps = (Int(move.end.alpha()) - move.start.alpha()).abs()
-    move.distance + Distance(100 * steps).div(255, :up) + 1
+    Cost.units(move.distance.units) + Cost(100 * steps).div(255, :up) + 1
   })
 }
 
@@ -74,7 +75,7 @@ pub fn actual_gap(theme: Theme, rung: Rung) -> Hundredths {
 }
 
 // A recolored theme, and its total of distances and points, counting 1 more for each changed color.
-pub data Variant { theme: Theme, cost: Distance }
+pub data Variant { theme: Theme, cost: Cost }
 
 // Lists the theme in every choice of colors that spoils no combination and no ladder.
 pub fn harmless_variants(
@@ -91,7 +92,7 @@ pub fn harmless_variants(
     variants = variants.flat_map(variant => mixes.map(mix => {
       var recolored = variant
       recolored.theme.swatches[id].color = mix.color
-      if mix.color != swatch.color { recolored.cost += mix.distance + 1 }
+      if mix.color != swatch.color { recolored.cost += mix.cost + 1 }
       recolored
     }))
   }
@@ -132,15 +133,15 @@ pub fn true_reason(harmless: [Variant], combination: Combination, curve: Curve) 
 // It tries every choice for the next color, with the later colors' choices that suit it.
 pub fn can_pass_for_less(
   pairs: [Combination],
-  budget: Distance,
-  choices: [List<Shade>],
+  budget: Cost,
+  choices: [List<Choice>],
   curve: Curve,
   next: Size = 0,
 ) -> Bool {
   if next == choices.size { return true }
 
   choices[next].any(choice => {
-    cost: Distance = if choice.distance == 0 { 0 } else { choice.distance + 1 }
+    cost: Cost = if choice.cost == 0 { 0 } else { choice.cost + 1 }
     if cost >= budget { return false }
 
     var suited = copy choices

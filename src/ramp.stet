@@ -2,65 +2,67 @@
 import colors { Color }
 import ./blend
 import ./contrast { Curve }
+import ./cost { Cost, cost_of_distance, cost_of_points }
 import ./distance { Distance }
 import ./opacity { Points }
 import ./theme { Swatch }
 
-pub data Shade { color: Color, distance: Distance }
+// One shade or one opacity of a color, and what it costs to move there from the original.
+pub data Choice { color: Color, cost: Cost }
 
-// A color's shades, from the darkest to the lightest. The search relies on no channel ever falling
-// along a ramp. The distances are only roughly in order: a mix is rounded, which shifts its hue, so
-// it can be nearer to the original than the mix before it.
-//
-// A ramp of opacities goes from the faintest to the most opaque, and its distances are in points.
-pub data Ramp { shades: List<Shade>, original: Position } where original < shades.size
+// The shades or the opacities that a color may have, in order.
+pub data Ramp { choices: List<Choice>, original: Position } where original < choices.size
 
-// An index into a ramp's shades.
+// An index into a ramp's choices.
 pub type Position = Size
 
-pub fn Ramp.new(swatch: Swatch, max_distance: Distance, curve: Curve) -> Ramp {
+// Goes from the darkest to the lightest. The search relies on no channel ever falling along the
+// ramp. The costs are only roughly in order: a mix is rounded, which shifts its hue, so it can be
+// nearer to the original than the mix before it.
+pub fn Ramp.of_shades(swatch: Swatch, max_distance: Distance, curve: Curve) -> Ramp {
   // A locked color has nowhere to go.
   claim if swatch.is_locked {
-    every shade in result.shades { shade.color == swatch.color }
+    every choice in result.choices { choice.color == swatch.color }
   }
 
-  unchanged = Shade { color: swatch.color, distance: 0 }
-  if swatch.is_locked { return Ramp { shades: [unchanged], original: 0 } }
+  unchanged = Choice { color: swatch.color, cost: 0 }
+  if swatch.is_locked { return Ramp { choices: [unchanged], original: 0 } }
 
   darker = shades_toward(colors.rgb(0, 0, 0), swatch.color, max_distance, curve)
   lighter = shades_toward(colors.rgb(255, 255, 255), swatch.color, max_distance, curve)
-  Ramp { shades: darker.reversed() + [unchanged] + lighter, original: darker.size }
+  Ramp { choices: darker.reversed() + [unchanged] + lighter, original: darker.size }
 }
 
+// Goes from the faintest to the most opaque, one 255th at a time.
 pub fn Ramp.of_opacities(swatch: Swatch, max_opacity: Points) -> Ramp {
   start = swatch.color.alpha()
   limit: Points = if swatch.is_locked { 0 } else { max_opacity }
   alphas =
     List.filled_by(256, alpha => u8(alpha)).filter(end => opacity.may_move(start, end, limit))
-  shades = alphas.map(end => Shade {
+  choices = alphas.map(end => Choice {
     color: swatch.color.with_alpha(end),
-    distance: Distance.units(opacity.points_between(start, end).units),
+    cost: cost_of_points(opacity.points_between(start, end)),
   })
 
-  Ramp { shades, original: start - alphas[0] }
+  Ramp { choices, original: start - alphas[0] }
 }
 
 pub fn Ramp.position_where(self, matches: fn(Color) -> Bool) -> Position {
-  @shades.find_where(shade => matches(shade.color)) else panic("the color is on the ramp")
+  @choices.find_where(choice => matches(choice.color)) else panic("the color is on the ramp")
 }
 
 // Mixes more and more of `end` into the color. Each mix is rounded to whole channel values before
 // anything is measured.
-fn shades_toward(end: Color, color: Color, max_distance: Distance, curve: Curve) -> List<Shade> {
+fn shades_toward(end: Color, color: Color, max_distance: Distance, curve: Curve) -> List<Choice> {
   var mixes = List.filled_by(256, share => {
     blend.over(end.with_alpha(u8(share)), color).with_alpha(color.alpha())
   })
 
   mixes.dedup()
-  var shades = List<Shade>()
+  var shades = List<Choice>()
   for at, how_far in distance.from(color, mixes, curve) {
     if mixes[at] != color and how_far <= max_distance {
-      shades.push(Shade { color: mixes[at], distance: how_far })
+      shades.push(Choice { color: mixes[at], cost: cost_of_distance(how_far) })
     }
   }
 

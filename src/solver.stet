@@ -7,15 +7,12 @@
 import colors { Color }
 import ./blend { Bounds }
 import ./contrast { Curve, Ratio }
+import ./cost { Cost, cost_of_a_change }
 import ./distance { Distance }
 import ./opacity { Points }
 import ./ramp { Position, Ramp }
 import ./repair
 import ./theme { Combination, Rung, SwatchId, Theme }
-
-// A palette's cost is the sum of its distances and points, and this for each color that it changes,
-// so that a second color isn't touched for a saving that nobody could see.
-const cost_of_a_change: Distance = 1
 
 // How many times one search may revisit a combination. Counting work and not time means that a
 // theme gets the same repair on every run.
@@ -59,7 +56,7 @@ pub type Solver {
 
 pub type Outcome = solved | impossible | gave_up
 
-pub data Fix { palette: List<Color>, cost: Distance }
+pub data Fix { palette: List<Color>, cost: Cost }
 
 pub fn Solver.new(
   theme: Theme,
@@ -68,7 +65,7 @@ pub fn Solver.new(
   curve: Curve,
   effort: Effort,
 ) -> Solver {
-  var ramps = theme.swatches.map(swatch => Ramp(swatch, max_distance, curve))
+  var ramps = theme.swatches.map(swatch => Ramp.of_shades(swatch, max_distance, curve))
   opacity_ramps = add_opacity_ramps(edit ramps, theme, max_opacity)
   links = theme.rungs.map(rung => Link(rung, ramps, opacity_ramps))
   members = theme.combinations.map(combination => ramps_of(combination.swatch_ids(), opacity_ramps))
@@ -100,7 +97,7 @@ fn add_opacity_ramps(edit ramps: List<Ramp>, theme: Theme, max_opacity: Points) 
 
   for id, swatch in theme.swatches {
     opacities = Ramp.of_opacities(swatch, max_opacity)
-    if opacities.shades.size > 1 or in_ladders.has(id) {
+    if opacities.choices.size > 1 or in_ladders.has(id) {
       ids.push(ramps.size)
       ramps.push(opacities)
     } else {
@@ -118,7 +115,8 @@ fn ramps_of(swatches: [SwatchId], opacity_ramps: [RampId?]) -> List<RampId> {
 fn Link.new(rung: Rung, ramps: [Ramp], opacity_ramps: [RampId?]) -> Link {
   (some(fainter), some(stronger)) = (opacity_ramps[rung.fainter], opacity_ramps[rung.stronger])
     else panic("each color in a ladder has a ramp of opacities")
-  head_start = Int(ramps[stronger].shades[0].color.alpha()) - ramps[fainter].shades[0].color.alpha()
+  head_start =
+    Int(ramps[stronger].choices[0].color.alpha()) - ramps[fainter].choices[0].color.alpha()
   lead = opacity.steps_to_cover(rung.gap) - head_start
   (low, high) = (ramps[fainter].original, ramps[stronger].original)
   Link { fainter, stronger, lead, exempt: if high - low < lead { (low, high) } else { none } }
@@ -152,7 +150,7 @@ pub fn Solver.fix(edit self, target: CombinationId) -> Outcome {
 pub fn Solver.fix_nearby(edit self, target: CombinationId, steps: Size) -> Bool {
   spans = List.filled_by(@ramps.size, ramp => Span {
     low: max(@positions[ramp] - steps, 0),
-    high: min(@positions[ramp] + steps, @ramps[ramp].shades.size - 1),
+    high: min(@positions[ramp] + steps, @ramps[ramp].choices.size - 1),
   })
 
   @fix_within(target, spans) is :solved
@@ -172,7 +170,7 @@ pub fn Solver.fix_from(edit self, target: CombinationId, known: Fix) {
     @positions[swatch] =
       @ramps[swatch].position_where(shade => shade.with_alpha(color.alpha()) == color)
     if @opacity_ramps[swatch] is some(ramp) {
-      @positions[ramp] = @ramps[ramp].position_where(shade => shade.alpha() == color.alpha())
+      @positions[ramp] = @ramps[ramp].position_where(moved => moved.alpha() == color.alpha())
     }
   }
 
@@ -239,7 +237,7 @@ fn Solver.spans_freeing(self, group: [SwatchId]) -> List<Span> {
   spans
 }
 
-fn whole_span(ramp: Ramp) -> Span { Span { low: 0, high: ramp.shades.size - 1 } }
+fn whole_span(ramp: Ramp) -> Span { Span { low: 0, high: ramp.choices.size - 1 } }
 
 fn held_at(position: Position) -> Span { Span { low: position, high: position } }
 
@@ -253,7 +251,7 @@ fn Solver.solve(
   take start: List<Span>,
   preferred: [Position],
   take watched: Set<CombinationId>,
-  cheaper_than: Distance? = none,
+  cheaper_than: Cost? = none,
 ) -> Outcome {
   var pending: List<Branch> = [Branch { spans: start }]
   var best: List<Position>? = none, cost_to_beat = cheaper_than, work = 0
@@ -298,7 +296,7 @@ fn Span.first_choice(self, ramp: Ramp, preferred: Position) -> Position {
     return preferred.clamp(@low, @high)
   }
 
-  cheapest = ramp.shades[@low..=@high].find_min_by(shade => shade.distance)
+  cheapest = ramp.choices[@low..=@high].find_min_by(choice => choice.cost)
   @low + (cheapest else panic("a span isn't empty"))
 }
 
@@ -324,10 +322,10 @@ fn Solver.halves(
   }) else panic("narrowing is exact once a combination's ramps are settled")
 
   middle = spans[ramp].middle()
-  var darker = Branch { ..branch, split: ramp }, lighter = Branch { ..branch, split: ramp }
-  darker.spans[ramp].high = middle
-  lighter.spans[ramp].low = middle + 1
-  if candidate[ramp] <= middle { [lighter, darker] } else { [darker, lighter] }
+  var lower = Branch { ..branch, split: ramp }, upper = Branch { ..branch, split: ramp }
+  lower.spans[ramp].high = middle
+  upper.spans[ramp].low = middle + 1
+  if candidate[ramp] <= middle { [upper, lower] } else { [lower, upper] }
 }
 
 // Returns a measure of how much the combination's pixels vary along one ramp's span, with the
@@ -440,9 +438,9 @@ fn Solver.meets_floor(self, id: CombinationId, positions: [Position]) -> Bool {
 }
 
 fn Solver.color(self, swatch: SwatchId, position_of: fn(RampId) -> Position) -> Color {
-  shade = @ramps[swatch].shades[position_of(swatch)].color
+  shade = @ramps[swatch].choices[position_of(swatch)].color
   opacities = @opacity_ramps[swatch] else return shade
-  shade.with_alpha(@ramps[opacities].shades[position_of(opacities)].color.alpha())
+  shade.with_alpha(@ramps[opacities].choices[position_of(opacities)].color.alpha())
 }
 
 // Returns the combinations that would fall below their floors if the swatches moved there.
@@ -456,13 +454,13 @@ fn Solver.broken_by(self, candidate: [Position]) -> List<CombinationId> {
   broken.keys()
 }
 
-fn Solver.cost(self, positions: [Position]) -> Distance {
-  var total: Distance = 0
+fn Solver.cost(self, positions: [Position]) -> Cost {
+  var total: Cost = 0
   for swatch, opacities in @opacity_ramps {
     if not @is_changed(swatch, positions) { continue }
 
-    total += @ramps[swatch].shades[positions[swatch]].distance + cost_of_a_change
-    if opacities is some(ramp) { total += @ramps[ramp].shades[positions[ramp]].distance }
+    total += @ramps[swatch].choices[positions[swatch]].cost + cost_of_a_change
+    if opacities is some(ramp) { total += @ramps[ramp].choices[positions[ramp]].cost }
   }
 
   total
