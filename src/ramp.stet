@@ -16,6 +16,9 @@ pub data Ramp { choices: List<Choice>, original: Position } where original < cho
 // An index into a ramp's choices.
 pub type Position = Size
 
+// An index into a solver's ramps.
+pub type RampId = Size
+
 // Goes from the darkest to the lightest. The search relies on no channel ever falling along the
 // ramp. The costs are only roughly in order: a mix is rounded, which shifts its hue, so it can be
 // nearer to the original than the mix before it.

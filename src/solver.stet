@@ -9,9 +9,11 @@ import ./blend { Bounds }
 import ./contrast { Curve, Ratio }
 import ./cost { Cost, cost_of_a_change }
 import ./distance { Distance }
+import ./link { Link }
 import ./opacity { Points }
-import ./ramp { Position, Ramp }
+import ./ramp { Position, Ramp, RampId }
 import ./repair
+import ./span { Span }
 import ./theme { Combination, Rung, SwatchId, Theme }
 
 // How many times one search may revisit a combination. Counting work and not time means that a
@@ -24,23 +26,14 @@ pub const unlimited_effort = Effort { to_find: Int.max_value(), to_improve: Int.
 // A position in a theme's combinations.
 pub type CombinationId = Size
 
-// A position in the solver's ramps. A swatch's ramp of shades has the swatch's own id, and the
-// ramps of opacities come after those.
-type RampId = Size
-
-type Span { low: Position, high: Position }
-
-// A rung of a ladder: the position on `stronger` is at least `lead` more than that on `fainter`.
-// If the rung holds only as it was written, its original positions are `exempt`, and one short.
-type Link { fainter: RampId, stronger: RampId, lead: Int, exempt: (Position, Position)? }
-  where if exempt is some((low, high)) { high - low == lead - 1 }
-
 // A part of the search that's still to be tried. Its spans have been narrowed by the first
 // `watched_count` of the watched combinations, and after that, `split`'s span was halved.
 type Branch { spans: List<Span>, watched_count: Size = 0, split: RampId? = none }
 
 // Between calls, the colors at `positions` keep every link, and give every combination at least its
 // ratio in `floors`.
+//
+// A swatch's ramp of shades has the swatch's own id, and the ramps of opacities come after those.
 pub type Solver {
   curve: Curve,
   effort: Effort,
@@ -67,7 +60,7 @@ pub fn Solver.new(
 ) -> Solver {
   var ramps = theme.swatches.map(swatch => Ramp.of_shades(swatch, max_distance, curve))
   opacity_ramps = add_opacity_ramps(edit ramps, theme, max_opacity)
-  links = theme.rungs.map(rung => Link(rung, ramps, opacity_ramps))
+  links = theme.rungs.map(rung => link_for(rung, ramps, opacity_ramps))
   members = theme.combinations.map(combination => ramps_of(combination.swatch_ids(), opacity_ramps))
   var uses = List.filled(ramps.size, List<CombinationId>())
   for combination, its_ramps in members {
@@ -112,23 +105,10 @@ fn ramps_of(swatches: [SwatchId], opacity_ramps: [RampId?]) -> List<RampId> {
   swatches + swatches.filter_map(swatch => opacity_ramps[swatch])
 }
 
-fn Link.new(rung: Rung, ramps: [Ramp], opacity_ramps: [RampId?]) -> Link {
+fn link_for(rung: Rung, ramps: [Ramp], opacity_ramps: [RampId?]) -> Link {
   (some(fainter), some(stronger)) = (opacity_ramps[rung.fainter], opacity_ramps[rung.stronger])
     else panic("each color in a ladder has a ramp of opacities")
-  head_start =
-    Int(ramps[stronger].choices[0].color.alpha()) - ramps[fainter].choices[0].color.alpha()
-  lead = opacity.steps_to_cover(rung.gap) - head_start
-  (low, high) = (ramps[fainter].original, ramps[stronger].original)
-  Link { fainter, stronger, lead, exempt: if high - low < lead { (low, high) } else { none } }
-}
-
-// The search relies on this and the next never falling as their argument rises.
-fn Link.lowest_stronger(self, fainter: Position) -> Int {
-  if @exempt is some((low, high)) and fainter == low { high } else { fainter + @lead }
-}
-
-fn Link.highest_fainter(self, stronger: Position) -> Int {
-  if @exempt is some((low, high)) and stronger == high { low } else { stronger - @lead }
+  Link(fainter, stronger, rung.gap, ramps)
 }
 
 fn Solver.is_opacity(self, ramp: RampId) -> Bool { ramp >= @opacity_ramps.size }
@@ -142,17 +122,13 @@ pub fn Solver.current_fix(self) -> Fix { Fix { palette: @palette(), cost: @cost(
 // Moves any swatches that it takes to make this combination pass, and keeps it passing from then
 // on. If that can't be done, nothing changes.
 pub fn Solver.fix(edit self, target: CombinationId) -> Outcome {
-  @fix_within(target, @ramps.map(whole_span))
+  @fix_within(target, @ramps.map(Span.whole))
 }
 
 // Tries the same with no ramp moving by more than this many steps, and returns true if that's
 // enough.
 pub fn Solver.fix_nearby(edit self, target: CombinationId, steps: Size) -> Bool {
-  spans = List.filled_by(@ramps.size, ramp => Span {
-    low: max(@positions[ramp] - steps, 0),
-    high: min(@positions[ramp] + steps, @ramps[ramp].choices.size - 1),
-  })
-
+  spans = List.filled_by(@ramps.size, ramp => Span.around(@ramps[ramp], @positions[ramp], steps))
   @fix_within(target, spans) is :solved
 }
 
@@ -176,7 +152,7 @@ pub fn Solver.fix_from(edit self, target: CombinationId, known: Fix) {
 
   // The extra hundredth leaves a tie to the palette that `fix` would choose.
   originals = @ramps.map(ramp => ramp.original)
-  _ = @solve(@ramps.map(whole_span), originals, Set.of([target]), cheaper_than: known.cost + 0.01)
+  _ = @solve(@ramps.map(Span.whole), originals, Set.of([target]), cheaper_than: known.cost + 0.01)
 }
 
 fn Solver.fix_within(edit self, target: CombinationId, take spans: List<Span>) -> Outcome {
@@ -193,7 +169,7 @@ fn Solver.fix_within(edit self, target: CombinationId, take spans: List<Span>) -
 fn Solver.solve_for(edit self, target: CombinationId, take spans: List<Span>) -> Outcome {
   (start, watched) = (@positions, Set.of([target]))
   shades_alone = List.filled_by(@ramps.size, ramp => {
-    if @is_opacity(ramp) { held_at(start[ramp]) } else { spans[ramp] }
+    if @is_opacity(ramp) { Span.at(start[ramp]) } else { spans[ramp] }
   })
 
   if shades_alone == spans or @solve(shades_alone, start, copy watched) is not :solved {
@@ -232,14 +208,10 @@ pub fn Solver.improve(edit self, group: [SwatchId]) -> Bool {
 }
 
 fn Solver.spans_freeing(self, group: [SwatchId]) -> List<Span> {
-  var spans = @positions.map(held_at)
-  for ramp in ramps_of(group, @opacity_ramps) { spans[ramp] = whole_span(@ramps[ramp]) }
+  var spans = @positions.map(Span.at)
+  for ramp in ramps_of(group, @opacity_ramps) { spans[ramp] = Span.whole(@ramps[ramp]) }
   spans
 }
-
-fn whole_span(ramp: Ramp) -> Span { Span { low: 0, high: ramp.choices.size - 1 } }
-
-fn held_at(position: Position) -> Span { Span { low: position, high: position } }
 
 // Looks within the spans for positions that meet every floor, starting nearest to the preferred
 // ones, and adopts the cheapest that it finds.
@@ -287,19 +259,6 @@ fn Solver.solve(
   :solved
 }
 
-// Returns the position to try first, which is the nearest to the preferred one. But if the swatch
-// has to go farther out than that, it's the cheapest, since a branch is dropped on its candidate's
-// cost.
-fn Span.first_choice(self, ramp: Ramp, preferred: Position) -> Position {
-  if @low <= preferred <= @high { return preferred }
-  if @low <= max(preferred, ramp.original) and min(preferred, ramp.original) <= @high {
-    return preferred.clamp(@low, @high)
-  }
-
-  cheapest = ramp.choices[@low..=@high].find_min_by(choice => choice.cost)
-  @low + (cheapest else panic("a span isn't empty"))
-}
-
 // Splits the span of one of the combination's ramps. The half with the candidate comes last, so
 // that it's tried first.
 //
@@ -332,13 +291,11 @@ fn Solver.halves(
 // others at the middles of theirs.
 fn Solver.spread(self, id: CombinationId, varied: RampId, spans: [Span]) -> Int {
   (text, background) = @paint_bounds(id, ramp => {
-    if ramp == varied { spans[ramp] } else { held_at(spans[ramp].middle()) }
+    if ramp == varied { spans[ramp] } else { Span.at(spans[ramp].middle()) }
   })
 
   @curve.ratio(text.low, text.high).units * @curve.ratio(background.low, background.high).units
 }
-
-fn Span.middle(self) -> Position { (@low + @high) / 2 }
 
 // Trims the spans until no link or watched combination rules out any of their ends. Returns false
 // if one of those can't be met.
@@ -349,7 +306,7 @@ fn Solver.narrow(self, edit branch: Branch, watched: Set<CombinationId>, edit wo
 
   edit spans = branch.spans
   loop {
-    if not @narrow_by_links(edit spans, edit to_visit) { return false }
+    if not link.narrow(@links, edit spans, ramp => to_visit.extend(@uses[ramp])) { return false }
     if to_visit.is_empty() { return true }
 
     for id in replace(edit to_visit, Set()) {
@@ -366,56 +323,6 @@ fn Solver.narrow(self, edit branch: Branch, watched: Set<CombinationId>, edit wo
       }
     }
   }
-}
-
-// Adds the combinations of each span that it trims to `to_visit`. Returns false if one is emptied.
-fn Solver.narrow_by_links(self, edit spans: [Span], edit to_visit: Set<CombinationId>) -> Bool {
-  loop {
-    var trimmed = List<RampId>()
-    for link in @links {
-      low = link.lowest_stronger(spans[link.fainter].low)
-      if low > spans[link.stronger].high { return false }
-      if low > spans[link.stronger].low {
-        spans[link.stronger].low = low
-        trimmed.push(link.stronger)
-      }
-    }
-
-    for link in reverse @links {
-      high = link.highest_fainter(spans[link.stronger].high)
-      if high < spans[link.fainter].low { return false }
-      if high < spans[link.fainter].high {
-        spans[link.fainter].high = high
-        trimmed.push(link.fainter)
-      }
-    }
-
-    if trimmed.is_empty() { return true }
-    for ramp in trimmed { to_visit.extend(@uses[ramp]) }
-  }
-}
-
-// Cuts the longest part that isn't possible from each end. Returns none if nothing is left.
-fn Span.trimmed(self, is_possible: fn(Span) -> Bool) -> Span? {
-  if not is_possible(self) { return none }
-
-  low = @low + first_step(@high - @low, step => is_possible(Span { low: @low, high: @low + step }))
-  high =
-    @high - first_step(@high - low, step => is_possible(Span { low: @high - step, high: @high }))
-  Span { low, high }
-}
-
-// Returns the first step before `last` that is far enough, or else `last`.
-fn first_step(last: Int, is_far_enough: fn(Int) -> Bool) -> Int {
-  if last == 0 or is_far_enough(0) { return 0 }  // This is by far the commonest answer.
-
-  var low = 1, high = last
-  while low < high {
-    middle = (low + high) / 2
-    if is_far_enough(middle) { high = middle } else { low = middle + 1 }
-  }
-
-  low
 }
 
 // If this is false, no colors within the spans meet the floor.
