@@ -60,14 +60,14 @@ fn LoneFailure.cheapest_fix(
   }
 
   solver.fix_from(@target, try fixes.min_by(fix => fix.cost))
-  shrink_changes(edit solver, @theme.swatches.size)
+  solver.shrink_changes()
   solver.current_fix()
 }
 
 fn LoneFailure.fix_from_scratch(self, take solver: Solver) -> Fix? {
   if try_to_fix(edit solver, @target, @tries_nearby) is not :solved { return none }
 
-  shrink_changes(edit solver, @theme.swatches.size)
+  solver.shrink_changes()
   solver.current_fix()
 }
 

@@ -63,7 +63,7 @@ pub fn propose(
     (lone.palette(max_distance, max_opacity), Set<CombinationId>())
   } else {
     solver = Solver(distinct, max_distance, max_opacity, curve, effort)
-    fix_in_order(solver, targets, theme.swatches.size, tries_nearby: leaves_failures)
+    fix_in_order(solver, targets, tries_nearby: leaves_failures)
   }
 
   moves = List.filled_by(palette.size, id => Move(theme.swatches[id].color, palette[id], curve))
@@ -82,7 +82,6 @@ pub fn propose(
 fn fix_in_order(
   take solver: Solver,
   targets: [CombinationId],
-  swatch_count: Size,
   tries_nearby: Bool,
 ) -> (List<Color>, Set<CombinationId>) {
   var to_retry = List<CombinationId>()
@@ -96,7 +95,7 @@ fn fix_in_order(
     if try_to_fix(edit solver, id, tries_nearby) is :gave_up { gave_up_on.add(id) }
   }
 
-  shrink_changes(edit solver, swatch_count)
+  solver.shrink_changes()
   (solver.palette(), gave_up_on)
 }
 
@@ -137,19 +136,4 @@ fn reasons_for_failures(
   }
 
   reasons
-}
-
-// Each fix was chosen without knowing of the later ones, so together they may change more than they
-// need to, as when one lighter background would do in place of several darker texts. This ends,
-// since every round but the last lowers the palette's cost.
-fn shrink_changes(edit solver: Solver, swatch_count: Size) {
-  loop {
-    var has_improved = false
-    for swatch in 0..swatch_count {
-      if solver.improve([swatch]) { has_improved = true }
-      if solver.improve(solver.group_around(swatch)) { has_improved = true }
-    }
-
-    if not has_improved { return }
-  }
 }

@@ -30,6 +30,7 @@ pub type CombinationId = Size
 pub type Solver {
   curve: Curve,
   effort: Effort,
+  swatch_count: Size,
   combinations: List<Combination>,
   members: List<List<RampId>>,      // For each combination.
   floors: List<Ratio>,              // For each combination.
@@ -65,6 +66,7 @@ pub fn Solver.new(
   Solver {
     curve,
     effort,
+    swatch_count: theme.swatches.size,
     combinations: theme.combinations,
     members,
     floors,
@@ -104,10 +106,10 @@ fn link_for(rung: Rung, ramps: [Ramp], opacity_ramps: [RampId?]) -> Link {
   Link(fainter, stronger, rung.gap, ramps)
 }
 
-fn Solver.is_opacity(self, ramp: RampId) -> Bool { ramp >= @opacity_ramps.size }
+fn Solver.is_opacity(self, ramp: RampId) -> Bool { ramp >= @swatch_count }
 
 pub fn Solver.palette(self) -> List<Color> {
-  List.filled_by(@opacity_ramps.size, swatch => @color(swatch, ramp => @positions[ramp]))
+  List.filled_by(@swatch_count, swatch => @color(swatch, ramp => @positions[ramp]))
 }
 
 pub fn Solver.current_fix(self) -> Fix { Fix { palette: @palette(), cost: @cost(@positions) } }
@@ -182,8 +184,23 @@ pub fn Solver.rehearse_fix(edit self, target: CombinationId) -> Outcome {
   outcome
 }
 
+// Each fix was chosen without knowing of the later ones, so together they may change more than they
+// need to, as when one lighter background would do in place of several darker texts. This ends,
+// since every round but the last lowers the palette's cost.
+pub fn Solver.shrink_changes(edit self) {
+  loop {
+    var has_improved = false
+    for swatch in 0..@swatch_count {
+      if @improve([swatch]) { has_improved = true }
+      if @improve(@group_around(swatch)) { has_improved = true }
+    }
+
+    if not has_improved { return }
+  }
+}
+
 // Returns the swatch, and the changed swatches that share a combination with it.
-pub fn Solver.group_around(self, center: SwatchId) -> List<SwatchId> {
+fn Solver.group_around(self, center: SwatchId) -> List<SwatchId> {
   var group = Set.of([center])
   for id in @uses[center] {
     group.extend(@combinations[id].swatch_ids().filter(swatch => @is_changed(swatch, @positions)))
@@ -194,7 +211,7 @@ pub fn Solver.group_around(self, center: SwatchId) -> List<SwatchId> {
 
 // Chooses these swatches' colors afresh, with the others held still. Returns true if that made the
 // palette cheaper.
-pub fn Solver.improve(edit self, group: [SwatchId]) -> Bool {
+fn Solver.improve(edit self, group: [SwatchId]) -> Bool {
   spans = @spans_freeing(group)
   originals = @ramps.map(ramp => ramp.original)
   @solve(spans, preferred: originals, watched: Set(), cheaper_than: @cost(@positions)) is :solved
