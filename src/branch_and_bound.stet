@@ -20,11 +20,12 @@ fn Solver.solve(
   take start: List<Span>,
   preferred: [Position],
   take watched: Set<CombinationId>,
+  effort: Effort,
   cheaper_than: Cost? = none,
 ) -> Outcome {
   var pending: List<Branch> = [Branch { spans: start }]
   var best: List<Position>? = none, cost_to_beat = cheaper_than, work = 0
-  while work < if cost_to_beat is none { @effort.to_find } else { @effort.to_improve } {
+  while work < if cost_to_beat is none { effort.to_find } else { effort.to_improve } {
     var branch = pending.pop() else break
     if not @narrow(edit branch, watched, edit work) { continue }
 

@@ -51,17 +51,21 @@ fn LoneFailure.cheapest_fix(
 
   var solver = Solver(@theme, max_distance, max_opacity, @curve, @effort)
   layers = @theme.combinations[@target].swatch_ids()
-  fixes = known.filter_map(fix => fix)
-    + layers.filter_map(swatch => solver.fix_by_one_color(@target, swatch))
+  fixes =
+    known.filter_map(fix => fix) + layers.filter_map(swatch => @fix_by_one_color(solver, swatch))
 
   is_easy = fixes.min_by(fix => fix.cost) is some(easiest) and @changed_count(easiest) <= few_colors
   if not is_easy and @fix_from_scratch(solver) is some(fresh) {
     if fixes.all(fix => fresh.cost <= fix.cost) { return fresh }
   }
 
-  solver.fix_from(@target, try fixes.min_by(fix => fix.cost))
+  _ = solver.fix(@target, :starting_from(try fixes.min_by(fix => fix.cost)))
   solver.shrink_changes()
   solver.current_fix()
+}
+
+fn LoneFailure.fix_by_one_color(self, take solver: Solver, swatch: SwatchId) -> Fix? {
+  if solver.fix(@target, :one_color(swatch)) is :solved { solver.current_fix() } else { none }
 }
 
 fn LoneFailure.fix_from_scratch(self, take solver: Solver) -> Fix? {

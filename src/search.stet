@@ -8,7 +8,7 @@ import ./opacity { Points }
 import ./repair { Repair }
 import ./scope { Scope }
 import ./solver { CombinationId, Effort, Fix, Outcome, Solver, unlimited_effort }
-import ./theme { Combination, Theme }
+import ./theme { Combination, SwatchId, Theme }
 
 // How many steps along its ramps each color may move, in each further try at a fix.
 const nearby_steps: List<Size> = [2, 4, 6, 8, 12, 16, 24, 32]
@@ -106,7 +106,7 @@ fn try_to_fix(edit solver: Solver, target: CombinationId, tries_nearby: Bool) ->
   if outcome is not :gave_up or not tries_nearby { return outcome }
 
   for steps in nearby_steps {
-    if solver.fix_nearby(target, steps) { return :solved }
+    if solver.fix(target, :nearby(steps)) is :solved { return :solved }
   }
 
   :gave_up

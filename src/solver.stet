@@ -41,6 +41,14 @@ pub type Solver {
   links: List<Link>,
 }
 
+// Where to look for a fix.
+pub type Approach =
+  | anywhere
+  | nearby(steps: Size)  // No ramp's position moves by more than this.
+  | one_color(SwatchId)  // No other swatch moves. This search is small, so it's made in full.
+  | starting_from(Fix)   // Takes this fix, which is within the limits, unless it finds a better.
+
+// A fix is `impossible` if there's none where the approach looks.
 pub type Outcome = solved | impossible | gave_up
 
 pub data Fix { palette: List<Color>, cost: Cost }
@@ -116,63 +124,19 @@ pub fn Solver.current_fix(self) -> Fix { Fix { palette: @palette(), cost: @cost(
 
 // Moves any swatches that it takes to make this combination pass, and keeps it passing from then
 // on. If that can't be done, nothing changes.
-pub fn Solver.fix(edit self, target: CombinationId) -> Outcome {
-  @fix_within(target, @ramps.map(Span.whole))
-}
-
-// Tries the same with no ramp moving by more than this many steps, and returns true if that's
-// enough.
-pub fn Solver.fix_nearby(edit self, target: CombinationId, steps: Size) -> Bool {
-  spans = List.filled_by(@ramps.size, ramp => Span.around(@ramps[ramp], @positions[ramp], steps))
-  @fix_within(target, spans) is :solved
-}
-
-// Returns the cheapest fix that moves no other swatch, or none if there's no such fix.
-pub fn Solver.fix_by_one_color(self, target: CombinationId, swatch: SwatchId) -> Fix? {
-  var trial = Solver { ..copy self, effort: unlimited_effort }
-  if trial.fix_within(target, @spans_freeing([swatch])) is not :solved { return none }
-  trial.current_fix()
-}
-
-// Adopts a fix that's within this solver's limits, or a cheaper one if a search finds any.
-pub fn Solver.fix_from(edit self, target: CombinationId, known: Fix) {
-  @floors[target] = @combinations[target].required
-  for swatch, color in known.palette {
-    @positions[swatch] =
-      @ramps[swatch].position_where(shade => shade.with_alpha(color.alpha()) == color)
-    if @opacity_ramps[swatch] is some(ramp) {
-      @positions[ramp] = @ramps[ramp].position_where(moved => moved.alpha() == color.alpha())
-    }
-  }
-
-  // The extra hundredth leaves a tie to the palette that `fix` would choose.
-  originals = @ramps.map(ramp => ramp.original)
-  _ = @solve(@ramps.map(Span.whole), originals, Set.of([target]), cheaper_than: known.cost + 0.01)
-}
-
-fn Solver.fix_within(edit self, target: CombinationId, take spans: List<Span>) -> Outcome {
+pub fn Solver.fix(edit self, target: CombinationId, approach: Approach = :anywhere) -> Outcome {
   earlier_floor = replace(edit @floors[target], @combinations[target].required)
   if @meets_floor(target, @positions) { return :solved }
 
-  outcome = @solve_for(target, spans)
-  if outcome is not :solved { @floors[target] = earlier_floor }
-  outcome
-}
-
-// Shades alone are far quicker to search, so they're tried first. If they're enough, opacities only
-// move for a cheaper fix, and a search of them that runs out of effort loses nothing.
-fn Solver.solve_for(edit self, target: CombinationId, take spans: List<Span>) -> Outcome {
-  (start, watched) = (@positions, Set.of([target]))
-  shades_alone = List.filled_by(@ramps.size, ramp => {
-    if @is_opacity(ramp) { Span.at(start[ramp]) } else { spans[ramp] }
-  })
-
-  if shades_alone == spans or @solve(shades_alone, start, copy watched) is not :solved {
-    return @solve(spans, start, watched)
+  outcome = match approach {
+    :anywhere => @solve_for(target, @ramps.map(Span.whole), @effort)
+    :nearby(steps) => @solve_for(target, @spans_within(steps), @effort)
+    :one_color(swatch) => @solve_for(target, @spans_freeing([swatch]), unlimited_effort)
+    :starting_from(known) => @solve_from(target, known)
   }
 
-  _ = @solve(spans, start, watched, cheaper_than: @cost(@positions))
-  :solved
+  if outcome is not :solved { @floors[target] = earlier_floor }
+  outcome
 }
 
 // Returns what `fix` would, and leaves the solver as it was.
@@ -182,6 +146,42 @@ pub fn Solver.rehearse_fix(edit self, target: CombinationId) -> Outcome {
   @positions = positions
   @floors[target] = floor
   outcome
+}
+
+// Shades alone are far quicker to search, so they're tried first. If they're enough, opacities only
+// move for a cheaper fix, and a search of them that runs out of effort loses nothing.
+fn Solver.solve_for(
+  edit self,
+  target: CombinationId,
+  take spans: List<Span>,
+  effort: Effort,
+) -> Outcome {
+  (start, watched) = (@positions, Set.of([target]))
+  shades_alone = List.filled_by(@ramps.size, ramp => {
+    if @is_opacity(ramp) { Span.at(start[ramp]) } else { spans[ramp] }
+  })
+
+  if shades_alone == spans or @solve(shades_alone, start, copy watched, effort) is not :solved {
+    return @solve(spans, start, watched, effort)
+  }
+
+  _ = @solve(spans, start, watched, effort, cheaper_than: @cost(@positions))
+  :solved
+}
+
+fn Solver.solve_from(edit self, target: CombinationId, known: Fix) -> Outcome {
+  for swatch, color in known.palette {
+    @positions[swatch] =
+      @ramps[swatch].position_where(shade => shade.with_alpha(color.alpha()) == color)
+    if @opacity_ramps[swatch] is some(ramp) {
+      @positions[ramp] = @ramps[ramp].position_where(moved => moved.alpha() == color.alpha())
+    }
+  }
+
+  // The extra hundredth leaves a tie to the palette that a search from scratch would choose.
+  (spans, originals) = (@ramps.map(Span.whole), @ramps.map(ramp => ramp.original))
+  _ = @solve(spans, originals, Set.of([target]), @effort, cheaper_than: known.cost + 0.01)
+  :solved
 }
 
 // Each fix was chosen without knowing of the later ones, so together they may change more than they
@@ -214,13 +214,17 @@ fn Solver.group_around(self, center: SwatchId) -> List<SwatchId> {
 fn Solver.improve(edit self, group: [SwatchId]) -> Bool {
   spans = @spans_freeing(group)
   originals = @ramps.map(ramp => ramp.original)
-  @solve(spans, preferred: originals, watched: Set(), cheaper_than: @cost(@positions)) is :solved
+  @solve(spans, originals, Set(), @effort, cheaper_than: @cost(@positions)) is :solved
 }
 
 fn Solver.spans_freeing(self, group: [SwatchId]) -> List<Span> {
   var spans = @positions.map(Span.at)
   for ramp in ramps_of(group, @opacity_ramps) { spans[ramp] = Span.whole(@ramps[ramp]) }
   spans
+}
+
+fn Solver.spans_within(self, steps: Size) -> List<Span> {
+  List.filled_by(@ramps.size, ramp => Span.around(@ramps[ramp], @positions[ramp], steps))
 }
 
 fn Solver.meets_floor(self, id: CombinationId, positions: [Position]) -> Bool {

@@ -50,6 +50,6 @@ test "a search that runs out of effort doesn't call the fix impossible" {
 test "a nearby fix takes no more steps than it's given" {
   theme = Theme { swatches: [free("#7a7a7a"), locked("white")], combinations: [text_on(0, 1, 4.5)] }
   var solver = Solver(theme, 25, 0, Curve(), Effort {})
-  expect not solver.fix_nearby(0, steps: 3) and "{solver.palette()[0]}" == "#7a7a7a"
-  expect solver.fix_nearby(0, steps: 4) and "{solver.palette()[0]}" == "#767676"
+  expect solver.fix(0, :nearby(3)) is :impossible and "{solver.palette()[0]}" == "#7a7a7a"
+  expect solver.fix(0, :nearby(4)) is :solved and "{solver.palette()[0]}" == "#767676"
 }
