@@ -107,10 +107,7 @@ fn exit_code(theme: Theme, scope: Scope, curve: Curve) -> u8 {
     if scope.covers(combination) { theme.passes(combination, curve) }
   }
 
-  has_failures = theme.combinations.any(
-    combination => scope.covers(combination) and not theme.passes(combination, curve)
-  )
-  if has_failures { 1 } else { 0 }
+  if scope.failures(theme, curve).is_empty() { 0 } else { 1 }
 }
 
 fn run_check(file: cli.File, options: CheckOptions) -> u8 {
@@ -119,9 +116,8 @@ fn run_check(file: cli.File, options: CheckOptions) -> u8 {
   theme = read_theme(file).theme
   scope = find_scope(theme, options.only)
   curve = Curve()
-  named = scope.narrow(theme)
-  print(report.of_check(named, curve, options.all))
-  exit_code(named, scope, curve)
+  print(report.of_check(theme, scope, curve, options.all))
+  exit_code(theme, scope, curve)
 }
 
 spec fn is_repair_of(repair: Repair, file: cli.File, options: RepairOptions) -> Bool {

@@ -6,18 +6,17 @@ import ./opacity
 import ./repair { Repair, Status }
 import ./scope { Scope }
 import ./search { Proposal }
-import ./theme { Theme }
+import ./theme { Combination, Theme }
 
 // Lists the failing combinations, or all of them, and then counts the failures.
-pub fn of_check(theme: Theme, curve: Curve, lists_all: Bool) -> Text {
+pub fn of_check(theme: Theme, scope: Scope, curve: Curve, lists_all: Bool) -> Text {
+  (selected, failures) = (scope.selected(theme), scope.failures(theme, curve))
+  listed: [Combination] = if lists_all { selected } else { failures }
   var rows = List<List<Text>>()
-  for combination in theme.combinations {
-    passes = theme.passes(combination, curve)
-    if passes and not lists_all { continue }
-
+  for combination in listed {
     pixels = theme.pixels(combination)
     rows.push([
-      if passes { "pass" } else { "FAIL" },
+      if theme.passes(combination, curve) { "pass" } else { "FAIL" },
       combination.control,
       combination.state,
       "{pixels.text}",
@@ -28,17 +27,19 @@ pub fn of_check(theme: Theme, curve: Curve, lists_all: Bool) -> Text {
   }
 
   columns = ["result", "control", "state", "text", "background", "ratio", "needs"]
-  section(columns, number_columns: 2, rows: rows) + verdict(theme, curve) + "\n"
+  section(columns, number_columns: 2, rows: rows) + verdict(failures.size, selected.size) + "\n"
 }
 
 // Lists all the new colors, and what they do to the combinations in the scope.
 pub fn of_repair(proposal: Proposal) -> Text {
   (repair, scope) = (proposal.repair, proposal.scope)
+  selected = scope.selected(repair.before)
+  failed = scope.failures(repair.before, repair.curve)
+  unfixed = scope.failures(repair.after, repair.curve)
   changed_colors(repair)
-    + affected_combinations(repair, scope)
-    + reasons_for_failures(proposal)
-    + "{verdict(scope.narrow(repair.after), repair.curve)} after the repair, "
-    + "{scope.narrow(repair.before).failure_count(repair.curve)} before\n"
+    + affected_combinations(repair, selected)
+    + unfixed_combinations(proposal, unfixed)
+    + "{verdict(unfixed.size, selected.size)} after the repair, {failed.size} before\n"
 }
 
 fn changed_colors(repair: Repair) -> Text {
@@ -69,10 +70,10 @@ fn opacity_change(move: Move) -> Text {
   "{sign}{opacity.points_between(start, end)}"
 }
 
-// Of the scope's combinations, this leaves out only those that pass with the same ratio as before.
-fn affected_combinations(repair: Repair, scope: Scope) -> Text {
+// This leaves out only those that pass with the same ratio as before.
+fn affected_combinations(repair: Repair, selected: [Combination]) -> Text {
   var rows = List<List<Text>>()
-  for combination in scope.narrow(repair.before).combinations {
+  for combination in selected {
     before = repair.before.ratio(combination, repair.curve)
     after = repair.after.ratio(combination, repair.curve)
     status = repair.status(combination)
@@ -97,14 +98,10 @@ table label(status: Status) -> Str {
   :failing      => "FAIL"
 }
 
-fn reasons_for_failures(proposal: Proposal) -> Text {
-  theme = proposal.repair.after
+fn unfixed_combinations(proposal: Proposal, unfixed: [Combination]) -> Text {
   var rows = List<List<Text>>()
-  for id, combination in theme.combinations {
-    if not proposal.scope.covers(combination) { continue }
-    if theme.passes(combination, proposal.repair.curve) { continue }
-
-    reason: Text = match proposal.reasons[id] {
+  for combination in unfixed {
+    reason: Text = match proposal.reasons[combination] {
       :impossible => "no {allowed_colors(proposal.repair)} fix it and spoil nothing else"
       :has_rivals => "it can be fixed, but only in place of another fix"
       :gave_up => "the search gave up, so a fix may exist"
@@ -121,8 +118,8 @@ fn allowed_colors(repair: Repair) -> Text {
   if repair.max_opacity > 0 { "{shades} and opacities within {repair.max_opacity}" } else { shades }
 }
 
-fn verdict(theme: Theme, curve: Curve) -> Text {
-  "Failing combinations: {theme.failure_count(curve)} of {theme.combinations.size}"
+fn verdict(failure_count: Size, selected_count: Size) -> Text {
+  "Failing combinations: {failure_count} of {selected_count}"
 }
 
 // Returns a table and a blank line, or nothing if there are no rows. Its numbers come last.

@@ -1,4 +1,5 @@
 // The controls that a command works on.
+import ./contrast { Curve }
 import ./theme { Combination, Theme }
 
 // It holds the controls that are left out, so naming them all gives the same value as naming none.
@@ -38,11 +39,21 @@ pub fn Scope.covers(self, combination: Combination) -> Bool {
   not @left_out.has(combination.control)
 }
 
-// Returns the theme with only the combinations that are covered.
-pub fn Scope.narrow(self, take theme: Theme) -> Theme {
-  claim result.swatches == old theme.swatches
-  claim result.combinations == (old theme.combinations).filter(combination => @covers(combination))
+pub fn Scope.selected(self, theme: Theme) -> List<Combination> {
+  claim result == theme.combinations.filter(combination => @covers(combination))
 
-  theme.combinations.retain(combination => @covers(combination))
-  theme
+  theme.combinations.filter(combination => @covers(combination))
+}
+
+// Returns the selected combinations that fail, in the theme's order. These are what a repair works
+// on, what the reports count and what sets the exit code.
+pub fn Scope.failures(self, theme: Theme, curve: Curve) -> List<Combination> {
+  claim every failure in result { theme.combinations.has(failure) }
+  claim every combination in theme.combinations {
+    result.has(combination) == (@covers(combination) and not theme.passes(combination, curve))
+  }
+
+  theme.combinations.filter(
+    combination => @covers(combination) and not theme.passes(combination, curve)
+  )
 }

@@ -21,7 +21,7 @@ pub type Reason =
 pub data Proposal {
   repair: Repair,
   scope: Scope,
-  reasons: Map<CombinationId, Reason>,  // For each combination in the scope that still fails.
+  reasons: Map<Combination, Reason>,  // For each combination in the scope that still fails.
 }
 
 pub fn propose(
@@ -46,15 +46,14 @@ pub fn propose(
   }
 
   // The search never sees a repeated state, which would use up its work and add no requirement.
-  (distinct, distinct_ids) = theme.without_repeats()
-  var failures = List<CombinationId>()
-  for id, combination in theme.combinations {
-    invariant if has_nothing_to_fix { failures.is_empty() }
+  requirements = theme.requirements()
+  distinct = Theme { ..theme, combinations: requirements.keys() }
+  failures = scope.failures(theme, curve)
+  ids: Map<Combination, CombinationId> = Map.of(failures, failure => {
+    (failure, requirements.position(failure.unnamed()) else panic("a failure is the theme's"))
+  })
 
-    if scope.covers(combination) and not theme.passes(combination, curve) { failures.push(id) }
-  }
-
-  targets = Set.of(failures.map(id => distinct_ids[id])).keys()
+  targets = Set.of(ids.values()).keys()
   leaves_failures = failures.size < theme.failure_count(curve)
   (palette, gave_up_on) = if failures.is_empty() {
     (theme.swatches.map(swatch => swatch.color), Set<CombinationId>())
@@ -74,8 +73,8 @@ pub fn propose(
   repair = Repair.checked(theme, moves, max_distance, max_opacity, curve)
     else panic("the solver keeps every lock, floor, ladder and limit")
   reasons = reasons_for_failures(repair, distinct, targets, gave_up_on, effort)
-  unfixed = failures.filter(id => reasons.has(distinct_ids[id]))
-  Proposal { repair, scope, reasons: Map.of(unfixed, id => (id, reasons[distinct_ids[id]])) }
+  unfixed = failures.filter(failure => reasons.has(ids[failure]))
+  Proposal { repair, scope, reasons: Map.of(unfixed, failure => (failure, reasons[ids[failure]])) }
 }
 
 // Returns the new palette, and the targets that the search gave up on.

@@ -77,7 +77,7 @@ test "a ladder carries a fix up through colors that are in no state" {
   expect palette(propose(theme, 25, Curve(), max_opacity: 25))
     == "#00000089 #00000089 #0000008b #ffffff"
   theme.swatches[2].is_locked = true
-  expect propose(theme, 25, Curve(), max_opacity: 25).reasons[0] == :impossible
+  expect propose(theme, 25, Curve(), max_opacity: 25).reasons[theme.combinations[0]] == :impossible
 }
 
 test "a ladder carries a fix down, but makes no color fully transparent" {
@@ -90,7 +90,7 @@ test "a ladder carries a fix down, but makes no color fully transparent" {
   expect palette(propose(theme, 0, Curve(), max_opacity: 25))
     == "#303030 #ffa090 #ffffff20 #ffffff01"
   theme.rungs[0].gap = 12.16
-  expect propose(theme, 0, Curve(), max_opacity: 25).reasons[0] == :impossible
+  expect propose(theme, 0, Curve(), max_opacity: 25).reasons[theme.combinations[0]] == :impossible
 }
 
 // **Rival fixes.**
@@ -135,9 +135,8 @@ fn expect_true_reasons(
 ) {
   (repair, printed) = (proposal.repair, report.of_repair(proposal))
   unfixed = selected.filter(combination => not repair.after.passes(combination, repair.curve))
-  expect proposal.reasons.keys().map(id => repair.after.combinations[id]) == unfixed
-  for id, reason in proposal.reasons {
-    combination = repair.after.combinations[id]
+  expect proposal.reasons.keys() == unfixed
+  for combination, reason in proposal.reasons {
     expect reason == true_reason(harmless, combination, repair.curve)
       or (may_give_up and reason is :gave_up)
     expect printed.contains("{combination.state}  {wording(reason, repair)}\n")
@@ -268,6 +267,6 @@ test "a repeated state changes no color, and gets its original's reason" (seed: 
   repeated = propose(Theme { ..theme, combinations }, 25, curve, effort, 10)
   expect palette(repeated) == palette(once)
   for id, original in originals {
-    expect repeated.reasons.get(id) == once.reasons.get(original)
+    expect repeated.reasons.get(combinations[id]) == once.reasons.get(theme.combinations[original])
   }
 }

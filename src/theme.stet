@@ -89,16 +89,12 @@ pub fn Combination.paint_bounds(self, bounds_of: fn(SwatchId) -> Bounds) -> (Bou
   (text, background)
 }
 
-// Returns the theme with its combinations unnamed, and with only the first of any that are then the
-// same. It also returns the position in that theme of each of this one's combinations.
-pub fn Theme.without_repeats(self) -> (Theme, List<Size>) {
-  var firsts = Map<Combination, Size>(), positions = List<Size>()
-  for combination in @combinations {
-    unnamed = Combination { ..copy combination, control: "", state: "" }
-    positions.push(firsts.get_or_insert(unnamed, firsts.size))
-  }
+// One state repeats another if they're the same without their names.
+pub fn Combination.unnamed(self) -> Combination { Combination { ..self, control: "", state: "" } }
 
-  (Theme { ..self, combinations: firsts.keys() }, positions)
+// Returns the combinations unnamed, and so with only the first of any that repeat each other.
+pub fn Theme.requirements(self) -> Set<Combination> {
+  Set.of(@combinations.map(combination => combination.unnamed()))
 }
 
 pub fn Theme.pixels(self, combination: Combination) -> Pixels {

@@ -71,6 +71,7 @@ test "a state is a repeat only if its background, text, overlay and ratio are al
     Combination { ..first, base: 0 },
   ]
 
-  (distinct, positions) = Theme { swatches: [], combinations }.without_repeats()
-  expect positions == [0, 1, 0, 2, 3, 4, 5, 1] and distinct.combinations.size == 6
+  requirements = Theme { swatches: [], combinations }.requirements()
+  positions = combinations.filter_map(combination => requirements.position(combination.unnamed()))
+  expect positions == [0, 1, 0, 2, 3, 4, 5, 1] and requirements.size == 6
 }
