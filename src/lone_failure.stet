@@ -11,71 +11,71 @@ const few_colors = 3
 // distance.
 const tiny_theme_size = 4
 
-data LoneFailure {
-  theme: Theme,
-  target: CombinationId,
-  curve: Curve,
-  effort: Effort,
-  tries_nearby: Bool,
-}
-
-// Returns the theme's own colors if it finds no fix.
+// Returns none if it finds no fix.
 //
 // On the way, this works out exactly what it would return with a distance of 0, with the default
 // one and with no opacities. So a step must never depend on the limits of a wider one.
-fn LoneFailure.palette(self, max_distance: Distance, max_opacity: Points) -> List<Color> {
-  var distances: List<Distance> = [0, min(distance.default_limit, max_distance), max_distance]
+fn Search.fix_lone(self, target: CombinationId) -> Fix? {
+  var distances: List<Distance> = [0, min(distance.default_limit, @max_distance), @max_distance]
   distances.dedup()
 
   var by_shades: Fix? = none, best: Fix? = none
   for limit in distances {
-    by_shades = @cheapest_fix(limit, 0, known: [by_shades])
-    best = if max_opacity == 0 {
+    by_shades = @cheapest_fix(target, limit, 0, known: [by_shades])
+    best = if @max_opacity == 0 {
       by_shades
     } else {
-      @cheapest_fix(limit, max_opacity, known: [copy by_shades, best])
+      @cheapest_fix(target, limit, @max_opacity, known: [copy by_shades, best])
     }
   }
 
-  best?.palette else @theme.swatches.map(swatch => swatch.color)
+  best
 }
 
 // Returns a fix that costs no more than any known one, or than any that changes a single color.
-fn LoneFailure.cheapest_fix(
+fn Search.cheapest_fix(
   self,
+  target: CombinationId,
   max_distance: Distance,
   max_opacity: Points,
   known: [Fix?],
 ) -> Fix? {
-  if is_tiny(@theme) and max_distance <= distance.default_limit { return @exact_fix(max_distance) }
+  if is_tiny(@theme) and max_distance <= distance.default_limit {
+    return @exact_fix(target, max_distance)
+  }
 
   var solver = Solver(@theme, max_distance, max_opacity, @curve, @effort)
-  layers = @theme.combinations[@target].swatch_ids()
-  fixes =
-    known.filter_map(fix => fix) + layers.filter_map(swatch => @fix_by_one_color(solver, swatch))
+  layers = @theme.combinations[target].swatch_ids()
+  fixes = known.filter_map(fix => fix)
+    + layers.filter_map(swatch => @fix_by_one_color(solver, target, swatch))
 
   is_easy = fixes.min_by(fix => fix.cost) is some(easiest) and @changed_count(easiest) <= few_colors
-  if not is_easy and @fix_from_scratch(solver) is some(fresh) {
+  if not is_easy and @fix_from_scratch(solver, target) is some(fresh) {
     if fixes.all(fix => fresh.cost <= fix.cost) { return fresh }
   }
 
-  _ = solver.fix(@target, :starting_from(try fixes.min_by(fix => fix.cost)))
+  _ = solver.fix(target, :starting_from(try fixes.min_by(fix => fix.cost)))
   solver.shrink_changes()
   solver.current_fix()
 }
 
-fn LoneFailure.fix_by_one_color(self, take solver: Solver, swatch: SwatchId) -> Fix? {
-  if solver.fix(@target, :one_color(swatch)) is :solved { solver.current_fix() } else { none }
+fn Search.fix_by_one_color(
+  self,
+  take solver: Solver,
+  target: CombinationId,
+  swatch: SwatchId,
+) -> Fix? {
+  if solver.fix(target, :one_color(swatch)) is :solved { solver.current_fix() } else { none }
 }
 
-fn LoneFailure.fix_from_scratch(self, take solver: Solver) -> Fix? {
-  if try_to_fix(edit solver, @target, @tries_nearby) is not :solved { return none }
+fn Search.fix_from_scratch(self, take solver: Solver, target: CombinationId) -> Fix? {
+  if @try_to_fix(edit solver, target) is not :solved { return none }
 
   solver.shrink_changes()
   solver.current_fix()
 }
 
-fn LoneFailure.changed_count(self, fix: Fix) -> Int {
+fn Search.changed_count(self, fix: Fix) -> Int {
   var count = 0
   for id, swatch in @theme.swatches {
     if fix.palette[id] != swatch.color { count += 1 }
@@ -89,11 +89,11 @@ fn is_tiny(theme: Theme) -> Bool {
     and theme.swatches.all(swatch => swatch.color.alpha() == 255)
 }
 
-fn LoneFailure.exact_fix(self, max_distance: Distance) -> Fix? {
+fn Search.exact_fix(self, target: CombinationId, max_distance: Distance) -> Fix? {
   // The solver would otherwise try each shade of a hidden layer with each shade of the others.
   visible = Theme { ..@theme, combinations: @theme.combinations.map(top_layers) }
   var solver = Solver(visible, max_distance, 0, @curve, unlimited_effort)
-  if solver.fix(@target) is :solved { solver.current_fix() } else { none }
+  if solver.fix(target) is :solved { solver.current_fix() } else { none }
 }
 
 // Returns just the layers that show, if they're all opaque.

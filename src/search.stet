@@ -45,64 +45,88 @@ pub fn propose(
     every id, swatch in theme.swatches { result.repair.after.swatches[id].color == swatch.color }
   }
 
-  // The search never sees a repeated state, which would use up its work and add no requirement.
-  requirements = theme.requirements()
-  distinct = Theme { ..theme, combinations: requirements.keys() }
-  failures = scope.failures(theme, curve)
-  ids: Map<Combination, CombinationId> = Map.of(failures, failure => {
-    (failure, requirements.position(failure.unnamed()) else panic("a failure is the theme's"))
+  search = Search(theme, scope.failures(theme, curve), max_distance, max_opacity, curve, effort)
+  attempt = search.run()
+  moves = List.filled_by(theme.swatches.size, id => {
+    Move(theme.swatches[id].color, attempt.palette[id], curve)
   })
-
-  targets = Set.of(ids.values()).keys()
-  leaves_failures = failures.size < theme.failure_count(curve)
-  (palette, gave_up_on) = if failures.is_empty() {
-    (theme.swatches.map(swatch => swatch.color), Set<CombinationId>())
-  } else if targets is [target] {
-    lone = LoneFailure { theme: distinct, target, curve, effort, tries_nearby: leaves_failures }
-    (lone.palette(max_distance, max_opacity), Set<CombinationId>())
-  } else {
-    solver = Solver(distinct, max_distance, max_opacity, curve, effort)
-    fix_in_order(solver, targets, tries_nearby: leaves_failures)
-  }
-
-  moves = List.filled_by(palette.size, id => Move(theme.swatches[id].color, palette[id], curve))
-  prove if failures.is_empty() {
-    every id, swatch in theme.swatches { moves[id].end == swatch.color }
-  }
 
   repair = Repair.checked(theme, moves, max_distance, max_opacity, curve)
     else panic("the solver keeps every lock, floor, ladder and limit")
-  reasons = reasons_for_failures(repair, distinct, targets, gave_up_on, effort)
-  unfixed = failures.filter(failure => reasons.has(ids[failure]))
-  Proposal { repair, scope, reasons: Map.of(unfixed, failure => (failure, reasons[ids[failure]])) }
+  Proposal { repair, scope, reasons: search.explain(scope.failures(repair.after, curve), attempt) }
 }
 
-// Returns the new palette, and the targets that the search gave up on.
-fn fix_in_order(
-  take solver: Solver,
-  targets: [CombinationId],
+// What to fix, and within what limits.
+//
+// Its theme has no repeated states, which would use up its work and add no requirement. Every
+// CombinationId is a position in that theme, and never in the user's.
+type Search {
+  theme: Theme,
+  target_of: Map<Combination, CombinationId>,  // For each of the user's failures to fix.
   tries_nearby: Bool,
-) -> (List<Color>, Set<CombinationId>) {
+  max_distance: Distance,
+  max_opacity: Points,
+  curve: Curve,
+  effort: Effort,
+}
+
+// `undecided` has the targets that the search gave up on while it had other fixes to keep. Nothing
+// shows that those fixes are their rivals, even if they can be fixed alone.
+type Attempt { palette: List<Color>, undecided: Set<CombinationId> = Set() }
+
+fn Search.new(
+  theme: Theme,
+  failures: [Combination],
+  max_distance: Distance,
+  max_opacity: Points,
+  curve: Curve,
+  effort: Effort,
+) -> Search {
+  requirements = theme.requirements()
+  target_of: Map<Combination, CombinationId> = Map.of(failures, failure => {
+    (failure, requirements.position(failure.unnamed()) else panic("a failure is the theme's"))
+  })
+
+  // A failure that's left out has no ratio to spare, so each move forces others, and a search of
+  // whole ramps can get lost in a large theme. One that stays near the current colors often
+  // doesn't.
+  tries_nearby = failures.size < theme.failure_count(curve)
+  distinct = Theme { ..theme, combinations: requirements.into_list() }
+  Search { theme: distinct, target_of, tries_nearby, max_distance, max_opacity, curve, effort }
+}
+
+fn Search.run(self) -> Attempt {
+  if @target_of.is_empty() { return Attempt { palette: @theme.palette() } }
+
+  targets = Set.of(@target_of.values()).keys()
+  match targets {
+    // With no other fix to keep, a lone target is never undecided. If the search gave up on it, so
+    // does `explain`, which makes the same search from the same colors.
+    [target] => Attempt { palette: @fix_lone(target)?.palette else @theme.palette() }
+    else => @fix_in_order(targets)
+  }
+}
+
+fn Search.fix_in_order(self, targets: [CombinationId]) -> Attempt {
+  var solver = Solver(@theme, @max_distance, @max_opacity, @curve, @effort)
   var to_retry = List<CombinationId>()
-  for id in targets {
-    if try_to_fix(edit solver, id, tries_nearby) is :gave_up { to_retry.push(id) }
+  for target in targets {
+    if @try_to_fix(edit solver, target) is :gave_up { to_retry.push(target) }
   }
 
   // A search that gave up often succeeds from where the later fixes have left the palette.
-  var gave_up_on = Set<CombinationId>()
-  for id in to_retry {
-    if try_to_fix(edit solver, id, tries_nearby) is :gave_up { gave_up_on.add(id) }
+  var undecided = Set<CombinationId>()
+  for target in to_retry {
+    if @try_to_fix(edit solver, target) is :gave_up { undecided.add(target) }
   }
 
   solver.shrink_changes()
-  (solver.palette(), gave_up_on)
+  Attempt { palette: solver.palette(), undecided }
 }
 
-// A failure that's left out has no ratio to spare, so each move forces others, and a search of
-// whole ramps can get lost in a large theme. One that stays near the current colors often doesn't.
-fn try_to_fix(edit solver: Solver, target: CombinationId, tries_nearby: Bool) -> Outcome {
+fn Search.try_to_fix(self, edit solver: Solver, target: CombinationId) -> Outcome {
   outcome = solver.fix(target)
-  if outcome is not :gave_up or not tries_nearby { return outcome }
+  if outcome is not :gave_up or not @tries_nearby { return outcome }
 
   for steps in nearby_steps {
     if solver.fix(target, :nearby(steps)) is :solved { return :solved }
@@ -111,28 +135,28 @@ fn try_to_fix(edit solver: Solver, target: CombinationId, tries_nearby: Bool) ->
   :gave_up
 }
 
-// A fix that was ruled out had to keep the fixes before it, so this tries each one without them.
-fn reasons_for_failures(
-  repair: Repair,
-  distinct: Theme,
-  targets: [CombinationId],
-  gave_up_on: Set<CombinationId>,
-  effort: Effort,
-) -> Map<CombinationId, Reason> {
-  any_fix_will_do = Effort { ..effort, to_improve: 0 }
-  var solver =
-    Solver(distinct, repair.max_distance, repair.max_opacity, repair.curve, any_fix_will_do)
-  var reasons = Map<CombinationId, Reason>()
-  for id in targets {
-    if repair.status(distinct.combinations[id]) is not :failing { continue }
+// Returns the reason for each of these failures, which the attempt has left.
+fn Search.explain(self, unfixed: [Combination], attempt: Attempt) -> Map<Combination, Reason> {
+  if unfixed.is_empty() { return Map() }
 
-    outcome: Outcome = if gave_up_on.has(id) { :gave_up } else { solver.rehearse_fix(id) }
-    reasons[id] = match outcome {
-      :impossible => :impossible
-      :solved => :has_rivals
-      :gave_up => :gave_up
+  any_fix_will_do = Effort { ..@effort, to_improve: 0 }
+  var solver = Solver(@theme, @max_distance, @max_opacity, @curve, any_fix_will_do)
+  var reasons = Map<CombinationId, Reason>()
+  for target in Set.of(unfixed.map(failure => @target_of[failure])) {
+    reasons[target] = if attempt.undecided.has(target) {
+      :gave_up
+    } else {
+      reason_alone(solver.rehearse_fix(target))
     }
   }
 
-  reasons
+  Map.of(unfixed, failure => (failure, reasons[@target_of[failure]]))
+}
+
+// A fix that was ruled out had to keep the fixes before it, so its reason comes from how it fares
+// without them.
+table reason_alone(outcome: Outcome) -> Reason {
+  :solved     => :has_rivals
+  :impossible => :impossible
+  :gave_up    => :gave_up
 }

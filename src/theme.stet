@@ -97,6 +97,8 @@ pub fn Theme.requirements(self) -> Set<Combination> {
   Set.of(@combinations.map(combination => combination.unnamed()))
 }
 
+pub fn Theme.palette(self) -> List<Color> { @swatches.map(swatch => swatch.color) }
+
 pub fn Theme.pixels(self, combination: Combination) -> Pixels {
   // **The pixels are the layers, blended in order.** Only the text's own layer sets the two apart.
   spec base = @swatches[combination.base].color
