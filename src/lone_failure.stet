@@ -14,12 +14,21 @@ const tiny_theme_size = 4
 // Returns none if it finds no fix.
 //
 // On the way, this works out exactly what it would return with a distance of 0, with the default
-// one and with no opacities. So a step must never depend on the limits of a wider one.
+// one and with no opacities. So a stage must never depend on the limits of a wider one.
 fn Search.fix_lone(self, target: CombinationId) -> Fix? {
-  var distances: List<Distance> = [0, min(distance.default_limit, @max_distance), @max_distance]
+  usual = min(distance.default_limit, @max_distance)
+  var distances: List<Distance> = [0, usual, @max_distance]
   distances.dedup()
+  if is_tiny(@theme) {
+    @work_outward(target, @exact_fix(target, usual), distances.filter(limit => limit > usual))
+  } else {
+    @work_outward(target, none, distances)
+  }
+}
 
-  var by_shades: Fix? = none, best: Fix? = none
+// Tries to beat `start` at each distance in turn, first by shades alone and then with opacities.
+fn Search.work_outward(self, target: CombinationId, start: Fix?, distances: [Distance]) -> Fix? {
+  var by_shades = start, best = start
   for limit in distances {
     by_shades = @cheapest_fix(target, limit, 0, known: [by_shades])
     best = if @max_opacity == 0 {
@@ -40,37 +49,35 @@ fn Search.cheapest_fix(
   max_opacity: Points,
   known: [Fix?],
 ) -> Fix? {
-  if is_tiny(@theme) and max_distance <= distance.default_limit {
-    return @exact_fix(target, max_distance)
-  }
-
-  var solver = Solver(@theme, max_distance, max_opacity, @curve, @effort)
+  solver = Solver(@theme, max_distance, max_opacity, @curve, @effort)
   layers = @theme.combinations[target].swatch_ids()
   fixes = known.filter_map(fix => fix)
-    + layers.filter_map(swatch => @fix_by_one_color(solver, target, swatch))
+    + layers.filter_map(swatch => fix_by_one_color(solver, target, swatch))
 
-  is_easy = fixes.min_by(fix => fix.cost) is some(easiest) and @changed_count(easiest) <= few_colors
-  if not is_easy and @fix_from_scratch(solver, target) is some(fresh) {
-    if fixes.all(fix => fresh.cost <= fix.cost) { return fresh }
+  cheapest = fixes.min_by(fix => fix.cost) else return @fix_from_scratch(solver, target)
+  may_be_beaten = @changed_count(cheapest) > few_colors
+  if may_be_beaten
+      and @fix_from_scratch(solver, target) is some(fresh)
+      and fresh.cost <= cheapest.cost {
+    fresh
+  } else {
+    refined(solver, target, cheapest)
   }
-
-  _ = solver.fix(target, :starting_from(try fixes.min_by(fix => fix.cost)))
-  solver.shrink_changes()
-  solver.current_fix()
 }
 
-fn Search.fix_by_one_color(
-  self,
-  take solver: Solver,
-  target: CombinationId,
-  swatch: SwatchId,
-) -> Fix? {
+fn fix_by_one_color(take solver: Solver, target: CombinationId, swatch: SwatchId) -> Fix? {
   if solver.fix(target, :one_color(swatch)) is :solved { solver.current_fix() } else { none }
 }
 
 fn Search.fix_from_scratch(self, take solver: Solver, target: CombinationId) -> Fix? {
   if @try_to_fix(edit solver, target) is not :solved { return none }
 
+  solver.shrink_changes()
+  solver.current_fix()
+}
+
+fn refined(take solver: Solver, target: CombinationId, known: Fix) -> Fix {
+  _ = solver.fix(target, :starting_from(known))
   solver.shrink_changes()
   solver.current_fix()
 }
