@@ -70,6 +70,24 @@ spec fn are_named(swatches: [Swatch], ids: [SwatchId], names: [Text]) -> Bool {
   ids.size == names.size and every at, id in ids { is_named(swatches, id, names[at]) }
 }
 
+// The file's colors. An id is a position in both `swatches` and `written`.
+type Palette { swatches: List<Swatch>, written: List<CssColor>, ids: Map<Text, SwatchId> }
+  claim every name, id in @ids { is_named(@swatches, id, name) }
+
+fn Palette.new(colors: Map<Text, CssColor>, locked: Set<Text>) -> Palette {
+  var swatches = List<Swatch>(), ids = Map<Text, SwatchId>()
+  for name, written in colors {
+    ids[name] = swatches.size
+    swatches.push(Swatch { name, color: written.color, is_locked: locked.has(name) })
+  }
+
+  Palette { swatches, written: colors.values(), ids }
+}
+
+fn Palette.find_id(self, name: Str, place: Str) -> SwatchId {
+  @ids.get(name) else fail invalid(place, "there's no color named {json.quote(name)}")
+}
+
 fn ThemeFile.theme(self) -> Theme {
   // **Each color is the file's, and is locked if the file locks it.**
   claim if succeeds {
@@ -92,25 +110,19 @@ fn ThemeFile.theme(self) -> Theme {
     every ladder in (@ladders else []) { ladder.is_among(result.rungs, result.swatches) }
   }
 
-  locked = Set.of(@locked)
-  var swatches = List<Swatch>(), ids = Map<Text, SwatchId>()
-  for name, written in @colors {
-    ids[name] = swatches.size
-    swatches.push(Swatch { name, color: written.color, is_locked: locked.has(name) })
-  }
-
-  for name in @locked { _ = find_id(ids, name, "locked") }
+  palette = Palette(@colors, Set.of(@locked))
+  for name in @locked { _ = palette.find_id(name, "locked") }
 
   var combinations = List<Combination>()
   for control, states in @controls {
     invariant every done, its_states in @controls {
-      if not _rest.has(done) { has_states(combinations, done, its_states, swatches) }
+      if not _rest.has(done) { has_states(combinations, done, its_states, palette.swatches) }
     }
 
-    combinations.append(combinations_of(control, states, swatches, ids))
+    combinations.append(combinations_of(control, states, palette))
   }
 
-  Theme { swatches, combinations, rungs: rungs_of(@ladders else [], @colors, swatches, ids) }
+  Theme { swatches: palette.swatches, combinations, rungs: rungs_of(@ladders else [], palette) }
 }
 
 // Each of the ladder's colors has a rung from the one before it, with the ladder's gap.
@@ -124,47 +136,32 @@ spec fn Ladder.is_among(self, rungs: [Rung], swatches: [Swatch]) -> Bool {
   }
 }
 
-fn rungs_of(
-  ladders: [Ladder],
-  written: Map<Text, CssColor>,
-  swatches: [Swatch],
-  ids: Map<Text, SwatchId>,
-) -> List<Rung> {
-  proved require every name, id in ids { is_named(swatches, id, name) }
+fn rungs_of(ladders: [Ladder], palette: Palette) -> List<Rung> {
   claim if succeeds {
-    every ladder in ladders { ladder.is_among(result, swatches) }
+    every ladder in ladders { ladder.is_among(result, palette.swatches) }
   }
 
   var rungs = List<Rung>()
-  for at, ladder in ladders {
-    rungs.append(ladder.rungs("ladders[{at}]", written, swatches, ids))
-  }
+  for at, ladder in ladders { rungs.append(ladder.rungs("ladders[{at}]", palette)) }
 
   rungs
 }
 
-fn Ladder.rungs(
-  self,
-  place: Str,
-  written: Map<Text, CssColor>,
-  swatches: [Swatch],
-  ids: Map<Text, SwatchId>,
-) -> List<Rung> {
-  proved require every name, id in ids { is_named(swatches, id, name) }
-  claim if succeeds { @is_among(result, swatches) }
+fn Ladder.rungs(self, place: Str, palette: Palette) -> List<Rung> {
+  claim if succeeds { @is_among(result, palette.swatches) }
 
-  members = @colors.map(name => find_id(ids, name, place))
+  members = @colors.map(name => palette.find_id(name, place))
   check_distinct(@colors, place)
   rungs = List.filled_by(members.size - 1, at => {
     Rung { fainter: members[at], stronger: members[at + 1], gap: @gap }
   })
 
   prove every at in 1..@colors.size {
-    is_named(swatches, rungs[at - 1].fainter, @colors[at - 1])
-      and is_named(swatches, rungs[at - 1].stronger, @colors[at])
+    is_named(palette.swatches, rungs[at - 1].fainter, @colors[at - 1])
+      and is_named(palette.swatches, rungs[at - 1].stronger, @colors[at])
   }
 
-  for rung in rungs { check_holds(rung, written, swatches, place) }
+  for rung in rungs { check_gap(rung, palette, place) }
   rungs
 }
 
@@ -176,60 +173,43 @@ fn check_distinct(names: [Text], place: Str) {
   }
 }
 
-fn check_holds(rung: Rung, written: Map<Text, CssColor>, swatches: [Swatch], place: Str) {
-  if rung.holds(swatches) or holds_as_written(rung, written, swatches) { return }
+fn check_gap(rung: Rung, palette: Palette, place: Str) {
+  if rung.holds(palette.swatches) or holds_as_written(rung, palette) { return }
 
-  fainter = json.quote(swatches[rung.fainter].name)
-  stronger = json.quote(swatches[rung.stronger].name)
+  fainter = json.quote(palette.swatches[rung.fainter].name)
+  stronger = json.quote(palette.swatches[rung.stronger].name)
   fail invalid(place, "{stronger} must be at least {rung.gap} points more opaque than {fainter}")
 }
 
-fn holds_as_written(rung: Rung, written: Map<Text, CssColor>, swatches: [Swatch]) -> Bool {
-  fainter = written[swatches[rung.fainter].name].exact_opacity()
-  stronger = written[swatches[rung.stronger].name].exact_opacity()
+fn holds_as_written(rung: Rung, palette: Palette) -> Bool {
+  fainter = palette.written[rung.fainter].exact_opacity()
+  stronger = palette.written[rung.stronger].exact_opacity()
   stronger.is_above(fainter, rung.gap)
 }
 
-fn combinations_of(
-  control: Str,
-  states: States,
-  swatches: [Swatch],
-  ids: Map<Text, SwatchId>,
-) -> List<Combination> {
-  proved require every name, id in ids { is_named(swatches, id, name) }
-  claim if succeeds { has_states(result, control, states, swatches) }
+fn combinations_of(control: Str, states: States, palette: Palette) -> List<Combination> {
+  claim if succeeds { has_states(result, control, states, palette.swatches) }
 
-  states.map((state, layering) => layering.combination(control, state, swatches, ids))
+  states.map((state, layering) => layering.combination(control, state, palette))
 }
 
-fn Layering.combination(
-  self,
-  control: Str,
-  state: Str,
-  swatches: [Swatch],
-  ids: Map<Text, SwatchId>,
-) -> Combination {
-  proved require every name, id in ids { is_named(swatches, id, name) }
+fn Layering.combination(self, control: Str, state: Str, palette: Palette) -> Combination {
   claim if succeeds { result.control == control and result.state == state }
-  claim if succeeds { @describes(result, swatches) }
+  claim if succeeds { @describes(result, palette.swatches) }
 
   place = "controls.{control}.{state}"
   combination = Combination {
     control,
     state,
-    base: find_id(ids, @background[0], place),
-    below_text: @background[1..].map(name => find_id(ids, name, place)),
-    text: find_id(ids, @text, place),
-    above_text: (@overlay else []).map(name => find_id(ids, name, place)),
+    base: palette.find_id(@background[0], place),
+    below_text: @background[1..].map(name => palette.find_id(name, place)),
+    text: palette.find_id(@text, place),
+    above_text: (@overlay else []).map(name => palette.find_id(name, place)),
     required: @ratio,
   }
 
-  check_opaque(swatches[combination.base], place)
+  check_opaque(palette.swatches[combination.base], place)
   combination
-}
-
-fn find_id(ids: Map<Text, SwatchId>, name: Str, place: Str) -> SwatchId {
-  ids.get(name) else fail invalid(place, "there's no color named {json.quote(name)}")
 }
 
 // Guessing what shows through the bottom layer could pass text that nobody can read.
