@@ -15,7 +15,7 @@ None. The owner has settled the earlier ones, and their answers are under "Other
    nothing in my theme. Breaking a ladder counts as spoiling something.
 8. No opacity moves by more than I allowed, and a locked, opaque or fully transparent color's never
    moves. Any other stays from 1/255 to 254/255.
-9. Every ladder holds in the colors that a repair prints and saves. Each step either reaches its gap
+9. Every ladder holds in the colors that a repair prints and saves. Each rung either reaches its gap
    in 255ths, or keeps both of its opacities.
 10. Naming every control gives the same report, saved theme and exit code as naming none.
 11. If the named controls already pass, a repair changes no color.

@@ -91,9 +91,9 @@ and 3 if the output couldn't be written.
 - `ladders` is optional, as in `[{"colors": ["placeholder", "dim", "fg"], "gap": 5}]`. Each color
   must be at least `gap` points more opaque than the one before it, in your theme and in its repair.
   `gap` is from 0 to 100, with up to two decimal places. Any color may be in any number of ladders.
-  A step may reach its gap either in whole 255ths, or exactly as its two opacities are written, as
-  0.5 and 0.6 do for a gap of 10. A repair may leave such a step as it is, but if it moves either
-  opacity, the step has to reach the gap in 255ths.
+  Each pair of neighbors is a rung. A rung may reach its gap either in whole 255ths, or exactly as
+  its two opacities are written, as 0.5 and 0.6 do for a gap of 10. A repair may leave such a rung as
+  it is, but if it moves either opacity, the rung has to reach the gap in 255ths.
 - `background` lists a state's layers below the text, from the bottom up. The first must be opaque.
 - `overlay` is optional, and lists the layers above the text in the same way.
 - `ratio` is the required contrast, from 1 to 21, with up to three decimal places.
@@ -126,7 +126,7 @@ and 3 if the output couldn't be written.
 - No locked color changes.
 - No opacity moves by more than `--max-opacity`. An opaque or fully transparent color's doesn't move,
   and no other color becomes opaque or fully transparent.
-- Each step of a ladder reaches its gap in 255ths, or keeps both of its opacities.
+- Each rung of a ladder reaches its gap in 255ths, or keeps both of its opacities.
 - No color moves by more than `--max-distance`. A translucent one is measured as if it were opaque.
 - No passing combination comes to fail, and no failing one gets a lower ratio, to three places. That
   covers every control, whether it's named or not.
@@ -157,7 +157,7 @@ before it printed or saved anything. It isn't proved that a repair finds a fix, 
 - What's promised above for a lone failure, and for repeated states. That's tried on random themes,
   with the search's work cut short, against every single color, the narrower limits, and every
   palette of four opaque colors.
-- That a ladder's step is accepted exactly when it reaches its gap in 255ths or as it's written, and
+- That a ladder's rung is accepted exactly when it reaches its gap in 255ths or as it's written, and
   that a saved repair is accepted in turn.
 
 `stet prove` checks the proofs, and `stet test --scripts` runs the tests, apart from slow/tangled.py.

@@ -11,7 +11,7 @@ pub type Link { fainter: RampId, stronger: RampId, lead: Int, exempt: (Position,
 pub fn Link.new(fainter: RampId, stronger: RampId, gap: Points, ramps: [Ramp]) -> Link {
   head_start =
     Int(ramps[stronger].choices[0].color.alpha()) - ramps[fainter].choices[0].color.alpha()
-  lead = opacity.steps_to_cover(gap) - head_start
+  lead = opacity.alpha_to_cover(gap) - head_start
   (low, high) = (ramps[fainter].original, ramps[stronger].original)
   Link { fainter, stronger, lead, exempt: if high - low < lead { (low, high) } else { none } }
 }

@@ -62,16 +62,16 @@ pub fn colors_within(
 // Returns the total of the distances and the points, counting 1 more for each changed color.
 pub fn cost_of(repair: Repair) -> Cost {
   repair.moves.filter(move => move.end != move.start).sum(move => {
-    steps = (Int(move.end.alpha()) - move.start.alpha()).abs()
-    Cost.units(move.distance.units) + Cost(100 * steps).div(255, :up) + 1
+    alpha_difference = (Int(move.end.alpha()) - move.start.alpha()).abs()
+    Cost.units(move.distance.units) + Cost(100 * alpha_difference).div(255, :up) + 1
   })
 }
 
 // Returns how many points more opaque the stronger color is, rounded down.
 pub fn actual_gap(theme: Theme, rung: Rung) -> Hundredths {
-  steps =
+  alpha_difference =
     Int(theme.swatches[rung.stronger].color.alpha()) - theme.swatches[rung.fainter].color.alpha()
-  Hundredths.units((10_000 * steps).floor_div(255))
+  Hundredths.units((10_000 * alpha_difference).floor_div(255))
 }
 
 // A recolored theme, and its total of distances and points, counting 1 more for each changed color.

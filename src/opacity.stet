@@ -5,7 +5,7 @@ pub type Hundredths = Decimal(2)
 pub type Points = Hundredths where 0 <= it <= 100
 
 // Returns the fewest 255ths that come to at least this many points.
-pub fn steps_to_cover(gap: Points) -> Int {
+pub fn alpha_to_cover(gap: Points) -> Int {
   claim 10_000 * (result - 1) < 255 * gap.units <= 10_000 * result
 
   (255 * gap.units).ceil_div(10_000)

@@ -5,6 +5,6 @@ test "a move's points are rounded up, in either direction" {
 }
 
 test "a gap takes enough 255ths to cover it" {
-  expect [steps_to_cover(0), steps_to_cover(0.01), steps_to_cover(100)] == [0, 1, 255]
-  expect steps_to_cover(5.09) == 13 and steps_to_cover(5.1) == 14  // 13 of them are 5.098.
+  expect [alpha_to_cover(0), alpha_to_cover(0.01), alpha_to_cover(100)] == [0, 1, 255]
+  expect alpha_to_cover(5.09) == 13 and alpha_to_cover(5.1) == 14  // 13 of them are 5.098.
 }

@@ -134,7 +134,7 @@ pub fn Repair.checked(
   after = recolored(before, moves)
   for rung in before.rungs {
     has_moved = moves_opacity(moves[rung.fainter]) or moves_opacity(moves[rung.stronger])
-    if has_moved and not rung.holds(after.swatches) { return none }
+    if has_moved and not rung.holds_in_255ths(after.swatches) { return none }
   }
 
   for combination in before.combinations {

@@ -81,7 +81,7 @@ test "a palette that breaks a ladder is refused" {
   expect accepts_alpha(1, 0x40 + 51) and not accepts_alpha(1, 0x40 + 50)
 }
 
-test "a step that's short in 255ths may stay as it is, but not move and still be short" {
+test "a rung that's short in 255ths may stay as it is, but not move and still be short" {
   gap: Points = 25.1  // This is 65.
   expect accepts_alpha(0, 0x40, gap: gap)
   expect accepts_alpha(0, 0x3f, gap: gap) and not accepts_alpha(0, 0x41, gap: gap)

@@ -34,11 +34,12 @@ pub spec fn are_apart(fainter: Color, stronger: Color, gap: Points) -> Bool {
   10_000 * (Int(stronger.alpha()) - fainter.alpha()) >= 255 * gap.units
 }
 
-pub fn Rung.holds(self, swatches: [Swatch]) -> Bool {
+// A theme is also accepted if a rung holds only as it was written, which theme_file checks.
+pub fn Rung.holds_in_255ths(self, swatches: [Swatch]) -> Bool {
   claim result == are_apart(swatches[@fainter].color, swatches[@stronger].color, @gap)
 
-  steps = Int(swatches[@stronger].color.alpha()) - swatches[@fainter].color.alpha()
-  steps >= opacity.steps_to_cover(@gap)
+  difference = Int(swatches[@stronger].color.alpha()) - swatches[@fainter].color.alpha()
+  difference >= opacity.alpha_to_cover(@gap)
 }
 
 pub fn Combination.swatch_ids(self) -> List<SwatchId> {

@@ -174,7 +174,7 @@ fn check_distinct(names: [Text], place: Str) {
 }
 
 fn check_gap(rung: Rung, palette: Palette, place: Str) {
-  if rung.holds(palette.swatches) or holds_as_written(rung, palette) { return }
+  if rung.holds_in_255ths(palette.swatches) or holds_as_written(rung, palette) { return }
 
   fainter = json.quote(palette.swatches[rung.fainter].name)
   stronger = json.quote(palette.swatches[rung.stronger].name)

@@ -140,7 +140,7 @@ test "a ladder that's broken already is refused, with the two colors" {
     == `"ladders[2]": "tint" must be at least 0.00 points more opaque than "ink"`
 }
 
-test "a step is accepted exactly when it reaches its gap as written or in 255ths" (seed: u64) {
+test "a rung is accepted exactly when it reaches its gap as written or in 255ths" (seed: u64) {
   var rng = random.new(seed)
   for _ in 0..20 {
     (fainter, stronger) = (random_gray_ink(edit rng), random_gray_ink(edit rng))

@@ -90,7 +90,7 @@ const tenths = `
   }
   `
 
-test "a step that holds only as it's written is accepted, and may stay" with scenarios {
+test "a rung that holds only as it's written is accepted, and may stay" with scenarios {
   stdout = """
     color  from       to         distance  opacity
     faint  #0000004d  #0000005c      0.00    +5.89
@@ -107,7 +107,7 @@ test "a step that holds only as it's written is accepted, and may stay" with sce
   })
 }
 
-test "a step whose opacity moves has to reach its gap in 255ths" with scenarios {
+test "a rung whose opacity moves has to reach its gap in 255ths" with scenarios {
   stdout = """
     color  from       to         distance  opacity
     hint   #00000080  #00000089      0.00    +3.53
@@ -125,7 +125,7 @@ test "a step whose opacity moves has to reach its gap in 255ths" with scenarios 
   })
 }
 
-test "a step that falls short both ways is refused" with scenarios {
+test "a rung that falls short both ways is refused" with scenarios {
   stderr = `theme-contrast: theme.json: "ladders[0]": `
     + `"dim" must be at least 10.00 points more opaque than "hint"`
     + "\n"
