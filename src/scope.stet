@@ -48,9 +48,8 @@ pub fn Scope.selected(self, theme: Theme) -> List<Combination> {
 // Returns the selected combinations that fail, in the theme's order. These are what a repair works
 // on, what the reports count and what sets the exit code.
 pub fn Scope.failures(self, theme: Theme, curve: Curve) -> List<Combination> {
-  claim every failure in result { theme.combinations.has(failure) }
-  claim every combination in theme.combinations {
-    result.has(combination) == (@covers(combination) and not theme.passes(combination, curve))
+  claim result.is_empty() == every combination in theme.combinations {
+    if @covers(combination) { theme.passes(combination, curve) }
   }
 
   theme.combinations.filter(

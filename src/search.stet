@@ -82,6 +82,9 @@ fn Search.new(
   curve: Curve,
   effort: Effort,
 ) -> Search {
+  claim result.theme.swatches == theme.swatches
+  claim if failures.is_empty() { result.target_of.is_empty() }
+
   requirements = theme.requirements()
   target_of: Map<Combination, CombinationId> = Map.of(failures, failure => {
     (failure, requirements.position(failure.unnamed()) else panic("a failure is the theme's"))
@@ -96,6 +99,8 @@ fn Search.new(
 }
 
 fn Search.run(self) -> Attempt {
+  claim if @target_of.is_empty() { result.palette == @theme.palette() }
+
   if @target_of.is_empty() { return Attempt { palette: @theme.palette() } }
 
   targets = Set.of(@target_of.values()).keys()
