@@ -3,9 +3,9 @@
 import itertools
 import json
 import math
-import os
 import random
-import subprocess
+
+from program import run
 
 COLOR_COUNT, COMBINATION_COUNT = 200, 2000
 
@@ -72,15 +72,6 @@ def hex_color(channels):
     return "#" + bytes(channels[:3] if channels[3:] == [255] else channels).hex()
 
 
-def run(*arguments):
-    """Returns the exit code, the rows of each table without its heading, and the last line."""
-    command = [os.environ["PROGRAM"], *arguments]
-    process = subprocess.run(command, stdout=subprocess.PIPE, text=True, timeout=300)
-    *tables, verdict = process.stdout.strip().split("\n\n")
-    rows = [[line.split() for line in table.splitlines()[1:]] for table in tables]
-    return process.returncode, rows, verdict
-
-
 def expect_rows(rows, expected):
     for row, expected_row in itertools.zip_longest(rows, expected):
         assert row == expected_row, f"expected {expected_row}, but got {row}"
@@ -126,17 +117,19 @@ def failing(states, colors):
     return [name for name, state in states.items() if not passes(state, colors)]
 
 
-def judge_check(colors, states, only):
-    code, [rows], verdict = run("check", "theme.json", "--all", *only)
+def judge_check(theme, colors, states, only):
+    check = run("check", theme, "--all", *only)
     failure_count = len(failing(states, colors))
-    assert failure_count > len(states) // 4 and code == 1
-    assert verdict == f"Failing combinations: {failure_count} of {len(states)}", verdict
-    expect_rows(rows, [
+    assert failure_count > len(states) // 4 and check.exit_code == 1
+    assert check.verdict() == f"Failing combinations: {failure_count} of {len(states)}"
+    assert check.headings() == ["result"]
+    expect_rows(check.combinations(), [
         ["pass" if passes(state, colors) else "FAIL", "main", name]
         + [hex_color(pixel) for pixel in pixels(state, colors)]
         + [f"{rounded_ratio(state, colors):.3f}", f"{state['ratio']:.3f}"]
         for name, state in states.items()
     ])
+    return check
 
 
 def repair_rows(states, colors, repaired):
@@ -165,10 +158,10 @@ def judge_opacities(colors, repaired, ladders, max_opacity):
         assert all(100 * (b - a) >= 255 * ladder["gap"] for a, b in zip(alphas, alphas[1:]))
 
 
-def judge_repair(colors, locked, controls, only, ladders, max_opacity):
+def judge_repair(theme, colors, locked, controls, only, ladders, max_opacity):
     states = controls["main"]
     options = ["--max-opacity", str(max_opacity)] if max_opacity else []
-    code, tables, verdict = run("repair", "theme.json", "--out", "new.json", *only, *options)
+    repair = run("repair", theme, "--out", "new.json", *only, *options, timeout=300)
     with open("new.json") as file:
         saved = json.load(file)
     repaired = {
@@ -185,23 +178,23 @@ def judge_repair(colors, locked, controls, only, ladders, max_opacity):
 
     # The report has to describe the colors that were saved.
     unfixed = failing(states, repaired)
-    assert code == (1 if unfixed else 0)
-    assert verdict == (
+    assert repair.exit_code == (1 if unfixed else 0)
+    assert repair.verdict() == (
         f"Failing combinations: {len(unfixed)} of {len(states)} after the repair, "
         f"{len(failing(states, colors))} before"
-    ), verdict
-    expect_rows(tables[0], [
+    ), repair.verdict()
+    assert repair.headings() == ["color", "result"] + (["control"] if unfixed else [])
+    expect_rows(repair.changed_colors(), [
         color_row(name, old, repaired[name], max_opacity)
         for name, old in colors.items()
         if repaired[name] != old
     ])
-    expect_rows(tables[1], repair_rows(states, colors, repaired))
-    reasons = {row[1]: " ".join(row[2:]) for table in tables[2:] for row in table}
-    assert list(reasons) == unfixed
-    return reasons
+    expect_rows(repair.combinations(), repair_rows(states, colors, repaired))
+    assert list(repair.reasons()) == [("main", name) for name in unfixed]
+    return repair
 
 
-def judge(colors, locked, states, ladders=None, max_opacity=0, other_states=None):
+def judge(colors, locked, states, ladders=None, max_opacity=0, other_states=None, max_seconds=math.inf):
     """Judges both commands, and returns the reason given for each state that's left failing.
 
     Any other states go in a control that comes first in the file, and that --only leaves out.
@@ -210,8 +203,10 @@ def judge(colors, locked, states, ladders=None, max_opacity=0, other_states=None
     only = ["--only", "main"] if other_states else []
     written = {name: "#" + bytes(color).hex() for name, color in colors.items()}
     theme = {"colors": written, "locked": locked, "controls": controls}
-    with open("theme.json", "w") as file:
-        json.dump(theme | ({"ladders": ladders} if ladders else {}), file)
+    if ladders:
+        theme["ladders"] = ladders
 
-    judge_check(colors, states, only)
-    return judge_repair(colors, locked, controls, only, ladders, max_opacity)
+    check = judge_check(theme, colors, states, only)
+    repair = judge_repair(theme, colors, locked, controls, only, ladders, max_opacity)
+    assert check.seconds + repair.seconds < max_seconds, (check.seconds, repair.seconds)
+    return repair.reasons()

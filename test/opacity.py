@@ -1,7 +1,5 @@
 #!/usr/bin/env python3
 # Has the built program repair themes with --max-opacity, by the judgment of model.py.
-import os
-
 from model import disturbed_theme, judge
 
 # Each color in a light desktop theme, and in a dark one.
@@ -66,11 +64,8 @@ for variant in range(2):
     colors = {name: list(bytes.fromhex(pair[variant])) for name, pair in PALETTES.items()}
     assert len(judge(colors, ["window", "view"], states, LADDERS)) >= 18
 
-    # This counts processor time, which a busy machine doesn't add to. It takes under a second.
-    start = os.times().children_user
-    unfixed = judge(colors, ["window", "view"], states, LADDERS, max_opacity=25)
+    unfixed = judge(colors, ["window", "view"], states, LADDERS, max_opacity=25, max_seconds=5)
     assert not unfixed, unfixed
-    assert os.times().children_user - start < 5
 
 # Shades alone repair all of this one, so more freedom mustn't repair less.
 unfixed = judge(*disturbed_theme(is_layered=False, group_count=1), max_opacity=25)

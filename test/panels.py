@@ -1,7 +1,4 @@
-# Makes a desktop theme whose translucent panels stack four or five deep, and times its repairs.
-import json
-import os
-import subprocess
+# Makes a desktop theme whose translucent panels stack four or five deep.
 
 # Each color in the light theme, and in the dark one.
 PALETTE = """base f3f3f3 202020, layer ffffff80 3a3a3a4c, card ffffffb3 ffffff0d,
@@ -33,13 +30,3 @@ def panels(is_dark, ratio, copies=1):
             for *fills, text in map(str.split, USES.split(","))
         },
     }
-
-
-def repair(theme, *options):
-    """Returns the exit code, the report, and the processor time, which a busy machine doesn't add to."""
-    with open("theme.json", "w") as file:
-        json.dump(theme, file)
-    start = os.times().children_user
-    command = [os.environ["PROGRAM"], "repair", "theme.json", *options]
-    process = subprocess.run(command, stdout=subprocess.PIPE, text=True, timeout=60)
-    return process.returncode, process.stdout, os.times().children_user - start
