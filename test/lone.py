@@ -1,7 +1,7 @@
 #!/usr/bin/env python3
 # Has the built program fix one control of a desktop theme whose panels stack deep.
-from panels import panels
 from program import run
+from themes import panel_theme
 
 REPORT = """\
 color  from       to         distance  opacity
@@ -25,7 +25,7 @@ def size_of_change(repair):
     return round(sum(1 + sum(abs(float(cell)) for cell in row[3:]) for row in rows), 2)
 
 
-repair = fix(panels(False, 4.5), "nested0-off-t4")
+repair = fix(panel_theme(False, 4.5), "nested0-off-t4")
 assert repair.report == REPORT.format(
     "t3     #00000072  #00000079      0.00    +2.75\n"
     "t4     #0000005c  #0000006c      0.00    +6.28",
@@ -33,7 +33,7 @@ assert repair.report == REPORT.format(
     "fixed   nested0-off-t4  s       2.513  3.032  3.000",
 ), repair.report
 
-repair = fix(panels(True, 4.5), "card0-accent3-on2")
+repair = fix(panel_theme(True, 4.5), "card0-accent3-on2")
 assert repair.report == REPORT.format(
     "on2    #00000080  #000000a4      0.00   +14.12",
     "result  control            state  before  after  needs\n"
@@ -41,5 +41,5 @@ assert repair.report == REPORT.format(
 ), repair.report
 
 # Moving accent3 by 16.08 points and on2 by 24.71 would do.
-repair = fix(panels(True, 7), "page0-accent3-on2")
+repair = fix(panel_theme(True, 7), "page0-accent3-on2")
 assert size_of_change(repair) <= 42.79, repair.report
