@@ -107,7 +107,7 @@ fn exit_code(theme: Theme, scope: Scope, curve: Curve) -> u8 {
     if scope.covers(combination) { theme.passes(combination, curve) }
   }
 
-  if scope.failures(theme, curve).is_empty() { 0 } else { 1 }
+  if scope.has_failures(theme, curve) { 1 } else { 0 }
 }
 
 fn run_check(file: cli.File, options: CheckOptions) -> u8 {

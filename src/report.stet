@@ -11,7 +11,7 @@ import ./theme { Combination, Theme }
 // Lists the failing combinations, or all of them, and then counts the failures.
 pub fn of_check(theme: Theme, scope: Scope, curve: Curve, lists_all: Bool) -> Text {
   (selected, failures) = (scope.selected(theme), scope.failures(theme, curve))
-  listed: [Combination] = if lists_all { selected } else { failures }
+  listed = if lists_all { selected } else { failures }
   var rows = List<List<Text>>()
   for combination in listed {
     pixels = theme.pixels(combination)
@@ -35,11 +35,10 @@ pub fn of_repair(proposal: Proposal) -> Text {
   (repair, scope) = (proposal.repair, proposal.scope)
   selected = scope.selected(repair.before)
   failed = scope.failures(repair.before, repair.curve)
-  unfixed = scope.failures(repair.after, repair.curve)
   changed_colors(repair)
     + affected_combinations(repair, selected)
-    + unfixed_combinations(proposal, unfixed)
-    + "{verdict(unfixed.size, selected.size)} after the repair, {failed.size} before\n"
+    + unfixed_combinations(proposal)
+    + "{verdict(proposal.reasons.size, selected.size)} after the repair, {failed.size} before\n"
 }
 
 fn changed_colors(repair: Repair) -> Text {
@@ -71,7 +70,7 @@ fn opacity_change(move: Move) -> Text {
 }
 
 // This leaves out only those that pass with the same ratio as before.
-fn affected_combinations(repair: Repair, selected: [Combination]) -> Text {
+fn affected_combinations(repair: Repair, selected: [read Combination]) -> Text {
   var rows = List<List<Text>>()
   for combination in selected {
     before = repair.before.ratio(combination, repair.curve)
@@ -98,16 +97,16 @@ table label(status: Status) -> Str {
   :failing      => "FAIL"
 }
 
-fn unfixed_combinations(proposal: Proposal, unfixed: [Combination]) -> Text {
+fn unfixed_combinations(proposal: Proposal) -> Text {
   var rows = List<List<Text>>()
-  for combination in unfixed {
-    reason: Text = match proposal.reasons[combination] {
+  for combination, reason in proposal.reasons {
+    wording: Text = match reason {
       :impossible => "no {allowed_colors(proposal.repair)} fix it and spoil nothing else"
       :has_rivals => "it can be fixed, but only in place of another fix"
       :gave_up => "the search gave up, so a fix may exist"
     }
 
-    rows.push([combination.control, combination.state, reason])
+    rows.push([combination.control, combination.state, wording])
   }
 
   section(["control", "state", "why it still fails"], number_columns: 0, rows: rows)

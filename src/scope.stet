@@ -39,20 +39,42 @@ pub fn Scope.covers(self, combination: Combination) -> Bool {
   not @left_out.has(combination.control)
 }
 
-pub fn Scope.selected(self, theme: Theme) -> List<Combination> {
+pub fn Scope.selected(self, theme: Theme) -> List<read Combination> {
   claim result == theme.combinations.filter(combination => @covers(combination))
 
-  theme.combinations.filter(combination => @covers(combination))
+  borrow_matching(theme.combinations, combination => @covers(combination))
 }
 
-// Returns the selected combinations that fail, in the theme's order. These are what a repair works
-// on, what the reports count and what sets the exit code.
-pub fn Scope.failures(self, theme: Theme, curve: Curve) -> List<Combination> {
+// The failures are what a repair works on, what the reports count and what sets the exit code.
+fn Scope.is_failure(self, combination: Combination, theme: Theme, curve: Curve) -> Bool {
+  @covers(combination) and not theme.passes(combination, curve)
+}
+
+pub fn Scope.has_failures(self, theme: Theme, curve: Curve) -> Bool {
+  theme.combinations.any(combination => @is_failure(combination, theme, curve))
+}
+
+pub fn Scope.failures(self, theme: Theme, curve: Curve) -> List<read Combination> {
+  claim result == theme.combinations.filter(combination => {
+    @covers(combination) and not theme.passes(combination, curve)
+  })
+
   claim result.is_empty() == every combination in theme.combinations {
     if @covers(combination) { theme.passes(combination, curve) }
   }
 
-  theme.combinations.filter(
-    combination => @covers(combination) and not theme.passes(combination, curve)
-  )
+  borrow_matching(theme.combinations, combination => @is_failure(combination, theme, curve))
+}
+
+// `filter` would copy them, which slows the check of a large theme.
+fn borrow_matching(
+  combinations: [Combination],
+  matches: fn(Combination) -> Bool,
+) -> List<read Combination> {
+  var matching = List<read Combination>()
+  for combination in combinations {
+    if matches(combination) { matching.push(combination) }
+  }
+
+  matching
 }

@@ -62,7 +62,8 @@ pub fn propose(
 // CombinationId is a position in that theme, and never in the user's.
 type Search {
   theme: Theme,
-  target_of: Map<Combination, CombinationId>,  // For each of the user's failures to fix.
+  requirements: Set<Combination>,  // The same combinations, to look up their ids.
+  targets: List<CombinationId>,    // The ones to fix, in the order of the user's failures.
   tries_nearby: Bool,
   max_distance: Distance,
   max_opacity: Points,
@@ -76,46 +77,54 @@ type Attempt { palette: List<Color>, undecided: Set<CombinationId> = Set() }
 
 fn Search.new(
   theme: Theme,
-  failures: [Combination],
+  failures: [read Combination],
   max_distance: Distance,
   max_opacity: Points,
   curve: Curve,
   effort: Effort,
 ) -> Search {
   claim result.theme.swatches == theme.swatches
-  claim if failures.is_empty() { result.target_of.is_empty() }
+  claim if failures.is_empty() { result.targets.is_empty() }
 
   requirements = theme.requirements()
-  target_of: Map<Combination, CombinationId> = Map.of(failures, failure => {
-    (failure, requirements.position(failure.unnamed()) else panic("a failure is the theme's"))
-  })
+  targets = Set.of(failures.map(failure => id_among(requirements, failure))).into_list()
 
   // A failure that's left out has no ratio to spare, so each move forces others, and a search of
-  // whole ramps can get lost in a large theme. One that stays near the current colors often
-  // doesn't.
+  // whole ramps can get lost in a large theme. One near the current colors often doesn't.
   tries_nearby = failures.size < theme.failure_count(curve)
-  distinct = Theme { ..theme, combinations: requirements.into_list() }
-  Search { theme: distinct, target_of, tries_nearby, max_distance, max_opacity, curve, effort }
-}
-
-fn Search.run(self) -> Attempt {
-  claim if @target_of.is_empty() { result.palette == @theme.palette() }
-
-  if @target_of.is_empty() { return Attempt { palette: @theme.palette() } }
-
-  targets = Set.of(@target_of.values()).keys()
-  match targets {
-    // With no other fix to keep, a lone target is never undecided. If the search gave up on it, so
-    // does `explain`, which makes the same search from the same colors.
-    [target] => Attempt { palette: @fix_lone(target)?.palette else @theme.palette() }
-    else => @fix_in_order(targets)
+  distinct = Theme { ..theme, combinations: requirements.keys() }
+  Search {
+    theme: distinct,
+    requirements,
+    targets,
+    tries_nearby,
+    max_distance,
+    max_opacity,
+    curve,
+    effort,
   }
 }
 
-fn Search.fix_in_order(self, targets: [CombinationId]) -> Attempt {
+fn id_among(requirements: Set<Combination>, failure: Combination) -> CombinationId {
+  requirements.position(failure.unnamed()) else panic("each failure is one of the theme's states")
+}
+
+fn Search.run(self) -> Attempt {
+  claim if @targets.is_empty() { result.palette == @theme.palette() }
+
+  match @targets {
+    [] => Attempt { palette: @theme.palette() }
+    // With no other fix to keep, a lone target is never undecided. If the search gave up on it, so
+    // does `explain`, which makes the same search from the same colors.
+    [target] => Attempt { palette: @fix_lone(target)?.palette else @theme.palette() }
+    else => @fix_in_order()
+  }
+}
+
+fn Search.fix_in_order(self) -> Attempt {
   var solver = Solver(@theme, @max_distance, @max_opacity, @curve, @effort)
   var to_retry = List<CombinationId>()
-  for target in targets {
+  for target in @targets {
     if @try_to_fix(edit solver, target) is :gave_up { to_retry.push(target) }
   }
 
@@ -141,21 +150,17 @@ fn Search.try_to_fix(self, edit solver: Solver, target: CombinationId) -> Outcom
 }
 
 // Returns the reason for each of these failures, which the attempt has left.
-fn Search.explain(self, unfixed: [Combination], attempt: Attempt) -> Map<Combination, Reason> {
+fn Search.explain(self, unfixed: [read Combination], attempt: Attempt) -> Map<Combination, Reason> {
   if unfixed.is_empty() { return Map() }
 
   any_fix_will_do = Effort { ..@effort, to_improve: 0 }
   var solver = Solver(@theme, @max_distance, @max_opacity, @curve, any_fix_will_do)
-  var reasons = Map<CombinationId, Reason>()
-  for target in Set.of(unfixed.map(failure => @target_of[failure])) {
-    reasons[target] = if attempt.undecided.has(target) {
-      :gave_up
-    } else {
-      reason_alone(solver.rehearse_fix(target))
-    }
-  }
-
-  Map.of(unfixed, failure => (failure, reasons[@target_of[failure]]))
+  var reasons = Map.of(attempt.undecided.keys(), target => (target, Reason.gave_up))
+  Map.of(unfixed, failure => {
+    target = id_among(@requirements, failure)
+    if not reasons.has(target) { reasons[target] = reason_alone(solver.rehearse_fix(target)) }
+    (failure, reasons[target])
+  })
 }
 
 // A fix that was ruled out had to keep the fixes before it, so its reason comes from how it fares
