@@ -1,5 +1,5 @@
 #!/usr/bin/env python3
-# Repairs a theme whose overlays and translucent texts tie all of its colors together. It takes about
+# Repairs a theme whose overlays and translucent texts tie all of its colors together. It takes over
 # a minute, so the gate doesn't run it. Run it in an empty folder, with the program in $PROGRAM.
 import os
 import sys

@@ -103,7 +103,7 @@ def desktop_states():
 
 
 def desktop_theme(is_dark):
-    """Returns a theme of 25 colors and two ladders, with 90 states in one control."""
+    """Returns a theme of 25 colors and two ladders, with 96 states in one control."""
     return {
         "colors": {name: "#" + pair[is_dark] for name, pair in DESKTOP_COLORS.items()},
         "locked": ["window", "view"],
